@@ -1,0 +1,12 @@
+# Notes
+
+## Open questions
+None.
+
+## Rules that must always hold
+1. After marking, every link is exactly as it was, even where lists share cells or loop back on themselves.
+2. A collection keeps precisely the cells that a plain search with a stack reaches from the roots, and frees all the rest.
+3. A live cell is never handed out again.
+4. I'm told that the cells have run out only when there's no garbage left to make room.
+5. A collection works with memory full: it uses two bits in each cell and a handful of variables, and no recursion.
+6. A collection's time grows linearly with the heap, and a list nested several million deep takes seconds at most.

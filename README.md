@@ -1,0 +1,3 @@
+# stackless
+
+Allocation and garbage collection for a pocket calculator's fixed array of two-link cells.
