@@ -1,0 +1,64 @@
+// The collector, which needs no memory but the flag in each of a cell's two words.
+//
+// The flag in the head marks the cell as reached. The flag in the tail says that the tail, and not
+// the head, is the link that's turned around at the moment.
+import ./layout { Links, flag, nil }
+
+// Marks every unmarked cell that the root leads to, by the Deutsch-Schorr-Waite method. The root
+// may be any word.
+//
+// The route home is kept in the cells that are on it. `back` is the cell that the walk came from,
+// and the link that it took out of there now points to the cell before, and so on up to nil.
+pub fn mark(edit cells: [Links], root: u32) {
+  claim never allocates
+  tested claim if is_at_rest(old cells) { is_at_rest(cells) and same_links(cells, old cells) }
+
+  if not is_unmarked(cells, root) { return }
+  var current = root, back = nil
+  loop {
+    // This cell is new. It's marked before its head is looked at, which may lead straight back.
+    head = cells[current].head
+    cells[current].head = head | flag
+    if is_unmarked(cells, head) {
+      cells[current].head = back | flag
+      (back, current) = (current, head)
+      continue
+    }
+
+    // The head is done, so try the tail, and go back up until there's a tail that's new.
+    var tail = cells[current].tail
+    while not is_unmarked(cells, tail) {
+      // A cell that was left by its tail is finished once that's put right.
+      while back != nil and cells[back].tail >= flag {
+        further_back = cells[back].tail & ~flag
+        cells[back].tail = current
+        (back, current) = (further_back, back)
+      }
+
+      if back == nil { return }
+
+      // This one was left by its head, so its tail is still to do.
+      further_back = cells[back].head & ~flag
+      cells[back].head = current | flag
+      (back, current) = (further_back, back)
+      tail = cells[current].tail
+    }
+
+    cells[current].tail = back | flag
+    (back, current) = (current, tail)
+  }
+}
+
+// Whether a word is a link to a cell that hasn't been reached yet.
+fn is_unmarked(cells: [Links], word: u32) -> Bool { word < cells.size and cells[word].head < flag }
+
+// No tail is turned around.
+spec fn is_at_rest(cells: [Links]) -> Bool {
+  every cell in cells { cell.tail < flag }
+}
+
+spec fn same_links(after: [Links], before: [Links]) -> Bool {
+  every i, cell in before {
+    after[i].head % flag == cell.head % flag and after[i].tail == cell.tail
+  }
+}
