@@ -2,7 +2,10 @@
 //
 // The flag in the head marks the cell as reached. The flag in the tail says that the tail, and not
 // the head, is the link that's turned around at the moment.
-import ./layout { Links, flag, nil }
+import ./layout { Links, flag, nil, vacant }
+
+// The free cells, each of which has `vacant` in its head and the next one, or nil, in its tail.
+pub data FreeList { first: u32, size: Size }
 
 // Marks every unmarked cell that the root leads to, by the Deutsch-Schorr-Waite method. The root
 // may be any word.
@@ -47,6 +50,28 @@ pub fn mark(edit cells: [Links], root: u32) {
     cells[current].tail = back | flag
     (back, current) = (current, tail)
   }
+}
+
+// Gathers the unmarked cells into a free list, and takes the marks off the others.
+pub fn sweep(edit cells: [Links]) -> FreeList {
+  require cells.size <= layout.max_cells
+  claim never allocates
+  tested claim result.size == (old cells).count(cell => cell.head < flag)
+
+  // Going backward leaves the list in rising order, so that new cells are neighbors in memory.
+  var first = nil, size = 0
+  for index in reverse 0..cells.size {
+    edit cell = cells[index]
+    if cell.head >= flag {
+      cell.head -= flag
+    } else {
+      cell = Links { head: vacant, tail: first }
+      first = u32(index)
+      size += 1
+    }
+  }
+
+  FreeList { first, size }
 }
 
 // Whether a word is a link to a cell that hasn't been reached yet.

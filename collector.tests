@@ -91,3 +91,32 @@ test "a random heap is marked rightly" (seed: u64, size: u8) {
   (cells, roots) = random_heap(seed, 4 * Int(size))
   check_marking(cells, roots)
 }
+
+test "sweeping, worked by hand" {
+  var cells = [cell(1, 1), cell(flag + 3, nil), cell(0, 3), cell(flag + nil, 1)]
+  expect sweep(edit cells) == FreeList { first: 0, size: 2 }
+  expect cells == [cell(vacant, 2), cell(3, nil), cell(vacant, nil), cell(nil, 1)]
+}
+
+test "a sweep frees exactly the unreachable cells, and leaves the rest as they were" (
+  seed: u64,
+  size: u8,
+) {
+  (before, roots) = random_heap(seed, 4 * Int(size))
+  var cells = copy before
+  for root in roots { mark(edit cells, root) }
+  free = sweep(edit cells)
+
+  var next_free = free.first
+  is_live = reachable(before, roots)
+  for index, after in cells {
+    if is_live[index] {
+      expect after == before[index]
+    } else {
+      expect index == next_free and after.head == vacant
+      next_free = after.tail
+    }
+  }
+
+  expect next_free == nil and free.size == is_live.count(live => not live)
+}
