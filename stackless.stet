@@ -1,3 +1,122 @@
 // Allocation and garbage collection for a pocket calculator's fixed array of two-link cells.
 
 pub module
+
+import ./collector { FreeList }
+import ./layout { Links, nil, vacant }
+
+pub const min_number = layout.min_number
+pub const max_number = layout.max_number
+pub const max_cells = layout.max_cells
+
+// An integer from -536,870,912 to 536,870,911. It's stored in the link, and needs no cell.
+pub type Number = layout.Number
+pub type CellCount = Int where 0 <= it <= max_cells
+
+// Names a cell of the Memory that it came from. Holding one doesn't keep the cell alive: that takes
+// a chain of links from a root.
+pub type Cell { pub readonly index: u32 } where index < max_cells
+
+Cell is Equal
+
+// What a root, a head or a tail holds.
+pub type Value = nil | number(Number) | cell(Cell)
+
+// Even after a collection, there aren't enough free cells.
+pub data OutOfCells {}
+
+OutOfCells is Shown {
+  fn text(self) -> Text { "the calculator has run out of cells" }
+}
+
+pub type Memory { cells: List<Links>, roots: List<u32>, free: FreeList }
+  where cells.size <= max_cells
+
+// Makes a memory whose cells are all free, and whose roots, numbered from 0, all hold nil.
+pub fn Memory.new(cell_count: CellCount, root_count: Size) -> Memory {
+  var cells = List.filled(cell_count, Links { head: nil, tail: nil })
+  free = collector.sweep(edit cells)
+  Memory { cells, roots: List.filled(root_count, nil), free }
+}
+
+pub fn Memory.cell_count(self) -> Size { @cells.size }
+pub fn Memory.root_count(self) -> Size { @roots.size }
+
+// How many cells can be handed out before the next collection.
+pub fn Memory.free_count(self) -> Size { @free.size }
+
+// Whether a cell has been handed out, and not collected since.
+pub fn Memory.is_in_use(self, cell: Cell) -> Bool {
+  cell.index < @cells.size and @cells[cell.index].head != vacant
+}
+
+// Any value can be stored but a link to a free cell, which would be handed out while it was live.
+pub fn Memory.can_store(self, value: Value) -> Bool {
+  if value is :cell(cell) { @is_in_use(cell) } else { true }
+}
+
+// Hands out a cell that holds these two values.
+pub fn Memory.cons(edit self, head: Value, tail: Value) -> Cell fails OutOfCells {
+  require @can_store(head), @can_store(tail)
+
+  if @free.size == 0 { fail OutOfCells {} }
+  index = @free.first
+  edit links = @cells[index]
+  if links.head != vacant { panic("the free list has only free cells") }
+  @free = FreeList { first: links.tail, size: @free.size - 1 }
+  links = Links { head: to_word(head), tail: to_word(tail) }
+  Cell { index }
+}
+
+pub fn Memory.head(self, cell: Cell) -> Value {
+  require @is_in_use(cell)
+
+  to_value(@cells[cell.index].head)
+}
+
+pub fn Memory.tail(self, cell: Cell) -> Value {
+  require @is_in_use(cell)
+
+  to_value(@cells[cell.index].tail)
+}
+
+pub fn Memory.root(self, slot: Size) -> Value {
+  require slot < @root_count()
+
+  to_value(@roots[slot])
+}
+
+pub fn Memory.set_head(edit self, cell: Cell, value: Value) {
+  require @is_in_use(cell), @can_store(value)
+
+  @cells[cell.index].head = to_word(value)
+}
+
+pub fn Memory.set_tail(edit self, cell: Cell, value: Value) {
+  require @is_in_use(cell), @can_store(value)
+
+  @cells[cell.index].tail = to_word(value)
+}
+
+// Keeps the value, and all that it leads to, until this root is given another.
+pub fn Memory.set_root(edit self, slot: Size, value: Value) {
+  require slot < @root_count(), @can_store(value)
+
+  @roots[slot] = to_word(value)
+}
+
+fn to_word(value: Value) -> u32 {
+  claim to_value(result) == value
+  claim result != vacant and result < layout.flag
+
+  match value {
+    :nil => nil
+    :number(number) => layout.number_word(number)
+    :cell(cell) => cell.index
+  }
+}
+
+fn to_value(word: u32) -> Value {
+  if word < max_cells { return :cell(Cell { index: word }) }
+  if word == nil { :nil } else { :number(layout.word_number(word)) }
+}
