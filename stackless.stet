@@ -55,17 +55,34 @@ pub fn Memory.can_store(self, value: Value) -> Bool {
   if value is :cell(cell) { @is_in_use(cell) } else { true }
 }
 
-// Hands out a cell that holds these two values.
+// Hands out a cell that holds these two values. If no cell is free it collects first, and that
+// collection keeps the two values as well as the roots.
 pub fn Memory.cons(edit self, head: Value, tail: Value) -> Cell fails OutOfCells {
   require @can_store(head), @can_store(tail)
+  claim never allocates
 
-  if @free.size == 0 { fail OutOfCells {} }
+  if @free.size == 0 {
+    // These marks last until the sweep at the end of `collect`.
+    collector.mark(edit @cells, to_word(head))
+    collector.mark(edit @cells, to_word(tail))
+    @collect()
+    if @free.size == 0 { fail OutOfCells {} }
+  }
+
   index = @free.first
   edit links = @cells[index]
   if links.head != vacant { panic("the free list has only free cells") }
   @free = FreeList { first: links.tail, size: @free.size - 1 }
   links = Links { head: to_word(head), tail: to_word(tail) }
   Cell { index }
+}
+
+// Frees every cell that the roots don't lead to. The others keep their places and their contents.
+pub fn Memory.collect(edit self) {
+  claim never allocates
+
+  for root in @roots { collector.mark(edit @cells, root) }
+  @free = collector.sweep(edit @cells)
 }
 
 pub fn Memory.head(self, cell: Cell) -> Value {

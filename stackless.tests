@@ -1,3 +1,8 @@
+import random
+import sim
+import tasks
+import ./plain
+
 test "a new memory is all free, and its roots hold nil" {
   memory = Memory(3, 2)
   expect memory.cell_count() == 3 and memory.free_count() == 3 and memory.root_count() == 2
@@ -29,4 +34,138 @@ test "a memory that's full of live cells refuses another" {
   expect memory.cons(:nil, :nil) fails OutOfCells {}
   expect memory == before
   expect "{OutOfCells {}}" == "the calculator has run out of cells"
+}
+
+test "a loop of cells is kept while a root leads to it, and freed afterward" {
+  var memory = Memory(4, 1)
+  first = memory.cons(:number(1), :nil)
+  second = memory.cons(:cell(first), :cell(first))
+  memory.set_tail(first, :cell(second))
+  memory.set_root(0, :cell(first))
+  memory.collect()
+  expect memory.free_count() == 2 and memory.tail(first) == :cell(second)
+
+  memory.set_root(0, :nil)
+  memory.collect()
+  expect memory.free_count() == 4 and not memory.is_in_use(first) and not memory.is_in_use(second)
+}
+
+test "the collection in cons keeps its two values, though no root leads to them" {
+  var memory = Memory(3, 0)
+  head = memory.cons(:number(1), :nil)
+  garbage = memory.cons(:number(2), :nil)
+  tail = memory.cons(:number(3), :nil)
+  expect memory.cons(:cell(head), :cell(tail)) == garbage
+  expect memory.head(head) == :number(1) and memory.head(tail) == :number(3)
+}
+
+test "a number doesn't keep the cell that has the same index" {
+  var memory = Memory(1, 1)
+  _ = memory.cons(:nil, :nil)
+  memory.set_root(0, :number(each(0, min_number)))
+  memory.collect()
+  expect memory.free_count() == 1
+}
+
+type Use = cons_head | cons_tail | set_head | set_tail | set_root | read | write
+
+fn use_cell(take memory: Memory, live: Cell, other: Cell, how: Use) {
+  match how {
+    :cons_head => _ = memory.cons(:cell(other), :nil)
+    :cons_tail => _ = memory.cons(:nil, :cell(other))
+    :set_head => memory.set_head(live, :cell(other))
+    :set_tail => memory.set_tail(live, :cell(other))
+    :set_root => memory.set_root(0, :cell(other))
+    :read => _ = memory.tail(other)
+    :write => memory.set_tail(other, :nil)
+  }
+}
+
+test "a cell that was collected can't be linked to, read or written" {
+  sim.allow_panics(1)
+  var memory = Memory(2, 1)
+  live = memory.cons(:nil, :nil)
+  freed = memory.cons(:nil, :nil)
+  memory.set_root(0, :cell(live))
+  memory.collect()
+
+  how = each(Use.all)
+  expect use_cell(memory, live, live, how) succeeds
+  expect tasks.isolated(() => use_cell(memory, live, freed, how)) fails tasks.StopReport(_)
+}
+
+// The model has the head and tail of each cell that's in use, by its index.
+type Model { size: Int, cells: Map<Cell, (Value, Value)>, roots: List<Value> }
+
+fn indexes(values: [Value]) -> List<Int> {
+  values.filter_map(value => if value is :cell(cell) { some(Int(cell.index)) } else { none })
+}
+
+fn Model.collect(edit self, also_kept: [Value]) {
+  var links = List.filled(@size, List<Int>())
+  for cell, (head, tail) in @cells { links[cell.index] = indexes([head, tail]) }
+  is_live = plain.reachable(links, indexes(@roots) + indexes(also_kept))
+  @cells.retain((cell, _) => is_live[cell.index])
+}
+
+fn Model.any_cell(self, edit rng: random.Rng) -> Cell? { rng.choice(@cells.keys()) }
+
+fn Model.any_value(self, edit rng: random.Rng) -> Value {
+  if rng.chance(0.7) and @any_cell(edit rng) is some(cell) { return :cell(cell) }
+  if rng.chance(0.5) { :nil } else { :number(rng.between(min_number, max_number)) }
+}
+
+fn cons_in_both(edit memory: Memory, edit model: Model, head: Value, tail: Value) {
+  if model.cells.size == model.size { model.collect([head, tail]) }
+  if model.cells.size == model.size {
+    expect memory.cons(head, tail) fails OutOfCells {}
+    return
+  }
+
+  cell = memory.cons(head, tail)
+  expect not model.cells.has(cell)
+  model.cells[cell] = (head, tail)
+}
+
+fn step_in_both(edit memory: Memory, edit model: Model, edit rng: random.Rng) {
+  value = model.any_value(edit rng)
+  match rng.below(16) {
+    0 => {
+      memory.collect()
+      model.collect([])
+    }
+    1..=2 => {
+      slot = rng.below(model.roots.size)
+      memory.set_root(slot, value)
+      model.roots[slot] = value
+    }
+    3..=4 => if model.any_cell(edit rng) is some(cell) {
+      memory.set_head(cell, value)
+      model.cells[cell].0 = value
+    }
+    5..=6 => if model.any_cell(edit rng) is some(cell) {
+      memory.set_tail(cell, value)
+      model.cells[cell].1 = value
+    }
+    else => cons_in_both(edit memory, edit model, value, model.any_value(edit rng))
+  }
+}
+
+type SmallCount = Int where 0 <= it <= 24
+
+test "a memory agrees with a plain model after every step" (seed: u64, size: SmallCount) {
+  var rng = random.new(seed), memory = Memory(size, 3)
+  var model = Model { size, cells: Map(), roots: [:nil, :nil, :nil] }
+  for _ in 0..200 {
+    step_in_both(edit memory, edit model, edit rng)
+
+    expect memory.free_count() == size - model.cells.size
+    for slot, value in model.roots { expect memory.root(slot) == value }
+    for index in 0..size {
+      cell = Cell { index: u32(index) }
+      expect memory.is_in_use(cell) == model.cells.has(cell)
+    }
+
+    for cell, contents in model.cells { expect (memory.head(cell), memory.tail(cell)) == contents }
+  }
 }
