@@ -77,6 +77,17 @@ pub fn Memory.cons(edit self, head: Value, tail: Value) -> Cell fails OutOfCells
   Cell { index }
 }
 
+// Makes sure that the next `count` calls of `cons` succeed without collecting, so that a structure
+// can be built from parts that no root leads to yet. It collects if too few cells are free.
+pub fn Memory.reserve(edit self, count: Size) fails OutOfCells {
+  claim never allocates
+  claim succeeds == (@free_count() >= count)
+  claim if (old self).free_count() >= count { identical(self, old self) }
+
+  if @free.size < count { @collect() }
+  if @free.size < count { fail OutOfCells {} }
+}
+
 // Frees every cell that the roots don't lead to. The others keep their places and their contents.
 pub fn Memory.collect(edit self) {
   claim never allocates

@@ -67,6 +67,17 @@ test "a number doesn't keep the cell that has the same index" {
   expect memory.free_count() == 1
 }
 
+test "reserving collects early, so that unrooted parts outlast the next cons" {
+  var memory = Memory(4, 0)
+  for _ in 0..3 { _ = memory.cons(:nil, :nil) }
+  memory.reserve(3)
+  left = memory.cons(:number(1), :nil)
+  right = memory.cons(:number(2), :nil)
+  _ = memory.cons(:cell(left), :cell(right))
+  expect memory.head(left) == :number(1) and memory.head(right) == :number(2)
+  expect memory.reserve(5) fails OutOfCells {}
+}
+
 type Use = cons_head | cons_tail | set_head | set_tail | set_root | read | write
 
 fn use_cell(take memory: Memory, live: Cell, other: Cell, how: Use) {
@@ -127,6 +138,15 @@ fn cons_in_both(edit memory: Memory, edit model: Model, head: Value, tail: Value
   model.cells[cell] = (head, tail)
 }
 
+fn reserve_in_both(edit memory: Memory, edit model: Model, count: Size) {
+  if model.cells.size + count > model.size { model.collect([]) }
+  if model.cells.size + count > model.size {
+    expect memory.reserve(count) fails OutOfCells {}
+  } else {
+    expect memory.reserve(count) succeeds
+  }
+}
+
 fn step_in_both(edit memory: Memory, edit model: Model, edit rng: random.Rng) {
   value = model.any_value(edit rng)
   match rng.below(16) {
@@ -147,6 +167,7 @@ fn step_in_both(edit memory: Memory, edit model: Model, edit rng: random.Rng) {
       memory.set_tail(cell, value)
       model.cells[cell].1 = value
     }
+    7 => reserve_in_both(edit memory, edit model, rng.below(6))
     else => cons_in_both(edit memory, edit model, value, model.any_value(edit rng))
   }
 }
