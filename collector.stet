@@ -56,23 +56,30 @@ pub fn mark(edit cells: [Links], root: u32) {
 pub fn sweep(edit cells: [Links]) -> FreeList {
   require cells.size <= layout.max_cells
   claim never allocates
-  tested claim result.size == (old cells).count(cell => cell.head < flag)
+  tested claim every i, before in old cells {
+    if before.head >= flag {
+      cells[i].head == before.head - flag and cells[i].tail == before.tail
+    } else {
+      cells[i].head == vacant
+    }
+  }
 
   // Going backward leaves the list in rising order, so that new cells are neighbors in memory.
   var first = nil, size = 0
   for index in reverse 0..cells.size {
-    edit cell = cells[index]
-    if cell.head >= flag {
-      cell.head -= flag
-    } else {
-      cell = Links { head: vacant, tail: first }
-      first = u32(index)
-      size += 1
-    }
+    // Live and dead cells are mixed at random, so a mask does better here than a branch.
+    Links { head, tail } = cells[index]
+    dead = (head >> 31) -% 1
+    cells[index] = Links { head: pick(dead, vacant, head & ~flag), tail: pick(dead, first, tail) }
+    first = pick(dead, u32(index), first)
+    size += dead & 1
   }
 
   FreeList { first, size }
 }
+
+// The mask is either all ones or all zeros.
+fn pick(mask: u32, if_ones: u32, if_zeros: u32) -> u32 { (if_ones & mask) | (if_zeros & ~mask) }
 
 // Whether a word is a link to a cell that hasn't been reached yet.
 fn is_unmarked(cells: [Links], word: u32) -> Bool { word < cells.size and cells[word].head < flag }
