@@ -34,6 +34,9 @@ pub type Memory { cells: List<Links>, roots: List<u32>, free: FreeList }
 
 // Makes a memory whose cells are all free, and whose roots, numbered from 0, all hold nil.
 pub fn Memory.new(cell_count: CellCount, root_count: Size) -> Memory {
+  claim result.cell_count() == cell_count and result.root_count() == root_count
+  claim every slot in 0..root_count { result.root(slot) == :nil }
+
   var cells = List.filled(cell_count, Links { head: nil, tail: nil })
   free = collector.sweep(edit cells)
   Memory { cells, roots: List.filled(root_count, nil), free }
@@ -60,6 +63,19 @@ pub fn Memory.can_store(self, value: Value) -> Bool {
 pub fn Memory.cons(edit self, head: Value, tail: Value) -> Cell fails OutOfCells {
   require @can_store(head), @can_store(tail)
   claim never allocates
+  claim if succeeds {
+    @is_in_use(result) and @head(result) == head and @tail(result) == tail
+  }
+
+  claim @roots == old @roots
+
+  // While a cell is free there's no collection, and no cell that's in use is touched.
+  claim if (old self).free_count() > 0 {
+    succeeds
+      and not (old self).is_in_use(result)
+      and @free_count() == (old self).free_count() - 1
+      and @same_cells_but(old self, result)
+  }
 
   if @free.size == 0 {
     // These marks last until the sweep at the end of `collect`.
@@ -116,12 +132,18 @@ pub fn Memory.root(self, slot: Size) -> Value {
 
 pub fn Memory.set_head(edit self, cell: Cell, value: Value) {
   require @is_in_use(cell), @can_store(value)
+  claim @is_in_use(cell) and @head(cell) == value
+  claim @cells[cell.index].tail == (old @cells)[cell.index].tail
+  claim @same_cells_but(old self, cell) and @roots == old @roots and @free == old @free
 
   @cells[cell.index].head = to_word(value)
 }
 
 pub fn Memory.set_tail(edit self, cell: Cell, value: Value) {
   require @is_in_use(cell), @can_store(value)
+  claim @is_in_use(cell) and @tail(cell) == value
+  claim @cells[cell.index].head == (old @cells)[cell.index].head
+  claim @same_cells_but(old self, cell) and @roots == old @roots and @free == old @free
 
   @cells[cell.index].tail = to_word(value)
 }
@@ -129,6 +151,9 @@ pub fn Memory.set_tail(edit self, cell: Cell, value: Value) {
 // Keeps the value, and all that it leads to, until this root is given another.
 pub fn Memory.set_root(edit self, slot: Size, value: Value) {
   require slot < @root_count(), @can_store(value)
+  claim @root(slot) == value
+  claim @roots == (old @roots).with_item_at(slot, @roots[slot])
+  claim @cells == old @cells and @free == old @free
 
   @roots[slot] = to_word(value)
 }
@@ -147,4 +172,10 @@ fn to_word(value: Value) -> u32 {
 fn to_value(word: u32) -> Value {
   if word < max_cells { return :cell(Cell { index: word }) }
   if word == nil { :nil } else { :number(layout.word_number(word)) }
+}
+
+// Every other cell is bit for bit as it was.
+pub spec fn Memory.same_cells_but(self, before: Memory, cell: Cell) -> Bool {
+  @cells.size == before.cells.size
+    and every index, links in before.cells { index == cell.index or @cells[index] == links }
 }
