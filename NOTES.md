@@ -1,7 +1,7 @@
 # Notes
 
 ## Open questions
-None.
+- The spec doesn't say what a number is. Here it's a 30-bit integer, which fits in a link. A calculator that wants fractions has to keep the digits and the exponent in a cell's two links. Is that enough?
 
 ## Rules that must always hold
 1. After marking, every link is exactly as it was, even where lists share cells or loop back on themselves.
@@ -10,3 +10,9 @@ None.
 4. I'm told that the cells have run out only when there's no garbage left to make room.
 5. A collection works with memory full: it uses two bits in each cell and a handful of variables, and no recursion.
 6. A collection's time grows linearly with the heap, and a list nested several million deep takes seconds at most.
+
+## Other rules
+- After a collection, free cells are handed out from the lowest index up.
+- A `reserve` that fails has still collected.
+- The number of roots is fixed when the memory is made, and a root's number that's out of range panics.
+- A memory may have no cells, or no roots.

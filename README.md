@@ -1,3 +1,61 @@
 # stackless
+Allocation and garbage collection for a pocket calculator that keeps its lists in a fixed array of two-link cells. The marker uses the Deutsch-Schorr-Waite method: it turns each link around on the way down and puts it right on the way up, so it needs no stack, however deep a list is. A sweep then gathers the unmarked cells into a free list.
 
-Allocation and garbage collection for a pocket calculator's fixed array of two-link cells.
+Add the package with `stet add DIR calculator/stackless`, where DIR is this folder.
+
+```stet
+import calculator/stackless { Memory }
+
+fn main() {
+  var memory = Memory(cell_count: 100, root_count: 1)
+
+  // Build the list (1 2 3) in root 0, from its end.
+  for number in reverse 1..=3 {
+    cell = memory.cons(:number(number), memory.root(0))
+    memory.set_root(0, :cell(cell))
+  }
+
+  _ = memory.cons(:number(4), :nil)  // No root leads to this one.
+  memory.collect()
+  Console.print("{memory.free_count()} cells are free")  // 97 cells are free
+}
+```
+
+demo/main.stet is a longer example. Build and run it with `stet build demo/main.stet -o tmp/demo && tmp/demo`.
+
+## Calls
+A head, a tail or a root holds a `Value`, which is `:nil`, `:number(n)` or `:cell(cell)`. A number is an integer from -536,870,912 to 536,870,911, which covers an eight-digit display. A cell takes eight bytes, the collector's two bits included, and there can be up to 1,073,741,822 of them.
+
+| Call | What it does |
+|-|-|
+| `Memory(cell_count, root_count)` | Makes the cells, all free, and the roots, which are numbered from 0 and hold nil. |
+| `cons(head, tail)` | Hands out a cell. If none is free it collects first, and keeps its two values. It fails with `OutOfCells` if that frees nothing. |
+| `head(cell)`, `tail(cell)`, `root(slot)` | Read a value. |
+| `set_head(cell, value)`, `set_tail(cell, value)`, `set_root(slot, value)` | Store a value. Lists may share cells, and loop. |
+| `reserve(count)` | Collects if it has to, so that the next `count` calls of `cons` won't. It fails with `OutOfCells` if too few are free even then. |
+| `collect()` | Frees every cell that the roots don't lead to. No cell moves. |
+| `free_count()`, `cell_count()`, `root_count()` | Count the free cells, all the cells and the roots. |
+| `is_in_use(cell)`, `can_store(value)` | Say whether a cell is handed out, and whether a value is anything but a link to one that isn't. |
+
+**Only roots keep cells alive, and your variables don't.** Before the next `cons`, store a new cell in a root or in a cell that a root leads to, or pass it to that `cons`. To build from several loose parts, call `reserve` first. Using a cell that was collected panics, until it's handed out again: from then on the old name means the new cell. Use a cell only with the memory that it came from.
+
+## Speed
+A collection takes time in proportion to the cells and the roots. On one core, with a list of five million cells among half as much garbage, it took about 40 ms, whether the list was nested, flat, shared or looped. With the cells shuffled, so that every step misses the cache, it took 1.2 s. To measure it yourself, run `stet build test/deep_lists.stet -o tmp/deep && tmp/deep 5000000`.
+
+## What's proved
+- Every value reads back as it was stored, and no number can be mistaken for a link, for a free cell or for one of the collector's bits.
+- `set_head`, `set_tail` and `set_root` change the one place that they name, and nothing else.
+- A new cell holds the two values that it was given. If `cons` didn't have to collect, it changed no other cell.
+- `reserve` succeeds exactly when it leaves enough cells free, and changes nothing if there were enough already.
+
+The compiler also checks that `cons`, `reserve` and `collect` allocate no memory.
+
+## What's checked on every call
+- `cons` hands out only a cell that's labeled as free.
+- A free cell can't be read, written or linked to.
+
+## What's only tested
+Marking and sweeping aren't proved, so these are only tested:
+- **Every link is restored, and the cells marked are those that a plain search with a stack reaches.** That's tried on every way to link up to four cells, and on random heaps of up to a thousand.
+- **The sweep frees exactly the rest, a live cell is never handed out again, and `OutOfCells` comes only when collecting can't help.** Random runs of calls are compared with a plain model after every step.
+- **Depth needs no stack, and little time.** Seven shapes of five million cells each have to be collected within ten seconds, with every link intact.
