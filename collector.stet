@@ -8,7 +8,8 @@ import ./layout { Links, flag, nil, vacant }
 pub data FreeList { first: u32, size: Size }
 
 // Marks every unmarked cell that the root leads to, by the Deutsch-Schorr-Waite method. The root
-// may be any word.
+// may be any word. No tail may be flagged beforehand, or the walk would lose its way. That isn't a
+// `require`, which would cost a pass over the heap for each root, and Memory never stores a flag.
 //
 // The route home is kept in the cells that are on it. `back` is the cell that the walk came from,
 // and the link that it took out of there now points to the cell before, and so on up to nil.
