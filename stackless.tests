@@ -78,7 +78,16 @@ test "reserving collects early, so that unrooted parts outlast the next cons" {
   expect memory.reserve(5) fails OutOfCells {}
 }
 
-type Use = cons_head | cons_tail | set_head | set_tail | set_root | read | write
+type Use =
+  | cons_head
+  | cons_tail
+  | set_head
+  | set_tail
+  | set_root
+  | read_head
+  | read_tail
+  | write_head
+  | write_tail
 
 fn use_cell(take memory: Memory, live: Cell, other: Cell, how: Use) {
   match how {
@@ -87,22 +96,35 @@ fn use_cell(take memory: Memory, live: Cell, other: Cell, how: Use) {
     :set_head => memory.set_head(live, :cell(other))
     :set_tail => memory.set_tail(live, :cell(other))
     :set_root => memory.set_root(0, :cell(other))
-    :read => _ = memory.tail(other)
-    :write => memory.set_tail(other, :nil)
+    :read_head => _ = memory.head(other)
+    :read_tail => _ = memory.tail(other)
+    :write_head => memory.set_head(other, :nil)
+    :write_tail => memory.set_tail(other, :nil)
   }
 }
 
-test "a cell that was collected can't be linked to, read or written" {
+test "a cell that's collected, never used or out of range can't be linked to, read or written" {
   sim.allow_panics(1)
-  var memory = Memory(2, 1)
+  var memory = Memory(3, 1)
   live = memory.cons(:nil, :nil)
   freed = memory.cons(:nil, :nil)
   memory.set_root(0, :cell(live))
   memory.collect()
 
   how = each(Use.all)
+  other = each(freed, Cell { index: 2 }, Cell { index: 3 })
   expect use_cell(memory, live, live, how) succeeds
-  expect tasks.isolated(() => use_cell(memory, live, freed, how)) fails tasks.StopReport(_)
+  expect tasks.isolated(() => use_cell(memory, live, other, how)) fails tasks.StopReport(_)
+}
+
+test "a root that's out of range can't be read or written" {
+  sim.allow_panics(2)
+  memory = Memory(1, 2)
+  expect tasks.isolated(() => memory.root(2)) fails tasks.StopReport(_)
+  expect tasks.isolated(() => {
+    var changed = copy memory
+    changed.set_root(2, :nil)
+  }) fails tasks.StopReport(_)
 }
 
 // The model has the head and tail of each cell that's in use, by its index.
