@@ -2,41 +2,78 @@
 //
 // The flag in the head marks the cell as reached. The flag in the tail says that the tail, and not
 // the head, is the link that's turned around at the moment.
+part proofs/route
+
 import ./layout { Links, flag, nil, vacant }
+import ./search { is_marked, is_new, searched, with_mark }
 
 // The free cells, each of which has `vacant` in its head and the next one, or nil, in its tail.
 pub data FreeList { first: u32, size: Size }
 
 // Marks every unmarked cell that the root leads to, by the Deutsch-Schorr-Waite method. The root
-// may be any word. No tail may be flagged beforehand, or the walk would lose its way. That isn't a
-// `require`, which would cost a pass over the heap for each root, and Memory never stores a flag.
+// may be any word.
 //
 // The route home is kept in the cells that are on it. `back` is the cell that the walk came from,
 // and the link that it took out of there now points to the cell before, and so on up to nil.
 pub fn mark(edit cells: [Links], root: u32) {
+  // The walk would lose its way at a tail that was flagged beforehand, or if nil could be a link.
+  proved require cells.size <= layout.max_cells, is_at_rest(cells)
   claim never allocates
-  tested claim if is_at_rest(old cells) { is_at_rest(cells) and same_links(cells, old cells) }
 
+  // It marks just the cells that a plain search does, and every link is exactly as it was.
+  claim cells == searched(old cells, [root])
+  claim is_at_rest(cells) and same_links(cells, old cells)
+
+  proof search.changes_no_link(cells, [root])
   if not is_unmarked(cells, root) { return }
   var current = root, back = nil
+
+  // The proof runs the plain search beside the walk. These are its cells and the rest of its stack.
+  spec goal = searched(cells, [root])
+  spec var plain: [Links] = cells, tails: [u32] = []
   loop {
+    invariant is_at_rest(plain) and is_new(cells, current)
+    invariant searched(plain, [current] + tails) == goal
+
+    // The walk's cells differ from the search's only in the links that are turned around.
+    invariant unwinds_to(plain, tails, cells, back, current)
+
+    proof new_cells_agree(plain, tails, cells, back, current, current)
+    proof marking_keeps_route(plain, tails, cells, back, current, current)
+    spec cell = cells[current]
+    spec plain = plain.with_item_at(current, with_mark(cell))
+    prove searched(plain, [cell.head, cell.tail] + tails) == goal
+
     // This cell is new. It's marked before its head is looked at, which may lead straight back.
     head = cells[current].head
     cells[current].head = head | flag
     if is_unmarked(cells, head) {
       cells[current].head = back | flag
       (back, current) = (current, head)
+      spec tails = [cell.tail] + tails
       continue
     }
+
+    proof new_cells_agree(plain, tails, cells, back, current, head)
 
     // The head is done, so try the tail, and go back up until there's a tail that's new.
     var tail = cells[current].tail
     while not is_unmarked(cells, tail) {
+      invariant current < cells.size and is_marked(cells[current]) and tail == cells[current].tail
+      invariant unwinds_to(plain, tails, cells, back, current)
+      invariant searched(plain, [tail] + tails) == goal
+
+      proof new_cells_agree(plain, tails, cells, back, current, tail)
+
       // A cell that was left by its tail is finished once that's put right.
       while back != nil and cells[back].tail >= flag {
+        invariant unwinds_to(plain, tails, cells, back, current)
+        invariant searched(plain, tails) == goal
+
         further_back = cells[back].tail & ~flag
         cells[back].tail = current
         (back, current) = (further_back, back)
+        spec tails = tails[1..]
       }
 
       if back == nil { return }
@@ -46,10 +83,13 @@ pub fn mark(edit cells: [Links], root: u32) {
       cells[back].head = current | flag
       (back, current) = (further_back, back)
       tail = cells[current].tail
+      spec tails = tails[1..]
     }
 
+    proof search.nil_adds_nothing(plain, tail, tails)
     cells[current].tail = back | flag
     (back, current) = (current, tail)
+    spec tails = [nil] + tails
   }
 }
 
@@ -57,6 +97,7 @@ pub fn mark(edit cells: [Links], root: u32) {
 pub fn sweep(edit cells: [Links]) -> FreeList {
   require cells.size <= layout.max_cells
   claim never allocates
+  claim if is_at_rest(old cells) { is_at_rest(cells) }
   tested claim every i, before in old cells {
     if before.head >= flag {
       cells[i].head == before.head - flag and cells[i].tail == before.tail
@@ -68,6 +109,8 @@ pub fn sweep(edit cells: [Links]) -> FreeList {
   // Going backward leaves the list in rising order, so that new cells are neighbors in memory.
   var first = nil, size = 0
   for index in reverse 0..cells.size {
+    invariant first < flag and if is_at_rest(old cells) { is_at_rest(cells) }
+
     // Live and dead cells are mixed at random, so a mask does better here than a branch.
     Links { head, tail } = cells[index]
     dead = (head >> 31) -% 1
@@ -79,14 +122,18 @@ pub fn sweep(edit cells: [Links]) -> FreeList {
   FreeList { first, size }
 }
 
-// The mask is either all ones or all zeros.
-fn pick(mask: u32, if_ones: u32, if_zeros: u32) -> u32 { (if_ones & mask) | (if_zeros & ~mask) }
+fn pick(mask: u32, if_ones: u32, if_zeros: u32) -> u32 {
+  proved require mask == 0 or mask == u32.max_value()
+  claim result == if mask == 0 { if_zeros } else { if_ones }
+
+  (if_ones & mask) | (if_zeros & ~mask)
+}
 
 // Whether a word is a link to a cell that hasn't been reached yet.
 fn is_unmarked(cells: [Links], word: u32) -> Bool { word < cells.size and cells[word].head < flag }
 
 // No tail is turned around.
-spec fn is_at_rest(cells: [Links]) -> Bool {
+pub spec fn is_at_rest(cells: [Links]) -> Bool {
   every cell in cells { cell.tail < flag }
 }
 

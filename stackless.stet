@@ -31,6 +31,7 @@ OutOfCells is Shown {
 
 pub type Memory { cells: List<Links>, roots: List<u32>, free: FreeList }
   where cells.size <= max_cells
+  claim collector.is_at_rest(@cells)
 
 // Makes a memory whose cells are all free, and whose roots, numbered from 0, all hold nil.
 pub fn Memory.new(cell_count: CellCount, root_count: Size) -> Memory {

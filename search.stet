@@ -1,0 +1,74 @@
+// The plain search with a stack that says which cells a collection has to keep. It's only for
+// claims, and uses none of the collector's code.
+import ./layout { Links, flag, nil }
+
+// The cells after a search from the words on the stack, whose top is its first item. The search
+// notes that it has seen a cell by flagging its head, and passes over a word that isn't a link.
+pub spec fn searched(cells: [Links], stack: [u32]) -> [Links] {
+  decreases (unmarked_count(cells), stack.size)
+  claim result.size == cells.size
+
+  word = stack.first() else return cells
+  if not is_new(cells, word) { return searched(cells, stack[1..]) }
+  cell = cells[word]
+  searched(cells.with_item_at(word, with_mark(cell)), [cell.head, cell.tail] + stack[1..])
+}
+
+pub spec fn is_marked(cell: Links) -> Bool { cell.head >= flag }
+
+pub spec fn with_mark(cell: Links) -> Links {
+  if is_marked(cell) { cell } else { Links { head: cell.head + flag, tail: cell.tail } }
+}
+
+// Whether a word is a link to a cell that hasn't been seen.
+pub spec fn is_new(cells: [Links], word: u32) -> Bool {
+  word < cells.size and not is_marked(cells[word])
+}
+
+pub spec fn unmarked_count(cells: [Links]) -> Int { cells.count(cell => not is_marked(cell)) }
+
+// Each cell is bit for bit as it was, except that it may have gained a mark.
+pub spec fn only_marks_added(before: [Links], after: [Links]) -> Bool {
+  after.size == before.size
+    and every i in 0..before.size { after[i] == before[i] or after[i] == with_mark(before[i]) }
+}
+
+pub proof fn changes_no_link(cells: [Links], stack: [u32]) {
+  decreases (unmarked_count(cells), stack.size)
+  claim only_marks_added(cells, searched(cells, stack))
+
+  if stack.first() is some(word) {
+    if is_new(cells, word) {
+      cell = cells[word]
+      changes_no_link(
+        cells.with_item_at(word, with_mark(cell)),
+        [cell.head, cell.tail] + stack[1..],
+      )
+    } else {
+      changes_no_link(cells, stack[1..])
+    }
+  }
+}
+
+// A search from two lists of roots is a search from one and then from the other.
+pub proof fn one_after_another(cells: [Links], first: [u32], second: [u32]) {
+  decreases (unmarked_count(cells), first.size)
+  claim searched(searched(cells, first), second) == searched(cells, first + second)
+
+  if first.first() is some(word) {
+    if is_new(cells, word) {
+      cell = cells[word]
+      stack = [cell.head, cell.tail] + first[1..]
+      one_after_another(cells.with_item_at(word, with_mark(cell)), stack, second)
+    } else {
+      one_after_another(cells, first[1..], second)
+    }
+  }
+}
+
+pub proof fn nil_adds_nothing(cells: [Links], top: u32, rest: [u32]) {
+  require cells.size <= layout.max_cells
+  claim searched(cells, [top] + ([nil] + rest)) == searched(cells, [top] + rest)
+
+  one_after_another(cells, [top], [nil] + rest)
+}
