@@ -10,6 +10,28 @@ import ./search { is_marked, is_new, searched, with_mark }
 // The free cells, each of which has `vacant` in its head and the next one, or nil, in its tail.
 pub data FreeList { first: u32, size: Size }
 
+// The list has each free cell once, and no other, and its size is how many there are.
+pub spec fn FreeList.matches(self, cells: [Links]) -> Bool {
+  is_chained(cells, 0, @first) and @size == cells.count(cell => is_free(cell))
+}
+
+// Of the free cells at `from` and above, `first` is the lowest, and each leads to the next one up.
+spec fn is_chained(cells: [Links], from: Int, first: u32) -> Bool {
+  is_next_free(cells, from, first) and every i in 0..cells.size {
+    if from <= i and is_free(cells[i]) { is_next_free(cells, i + 1, cells[i].tail) }
+  }
+}
+
+pub spec fn is_free(cell: Links) -> Bool { cell.head == vacant }
+
+// The word links to the first free cell at `from` or above, or is nil if there's none.
+spec fn is_next_free(cells: [Links], from: Int, word: u32) -> Bool {
+  (word == nil or (from <= word < cells.size and is_free(cells[word])))
+    and every i in 0..cells.size {
+      if from <= i < word { not is_free(cells[i]) }
+    }
+}
+
 // Marks every unmarked cell that the root leads to, by the Deutsch-Schorr-Waite method. The root
 // may be any word.
 //
@@ -60,7 +82,7 @@ pub fn mark(edit cells: [Links], root: u32) {
     var tail = cells[current].tail
     while not is_unmarked(cells, tail) {
       invariant current < cells.size and is_marked(cells[current]) and tail == cells[current].tail
-      invariant unwinds_to(plain, tails, cells, back, current)
+      invariant unwinds_to(plain, tails, cells, back, current)  // This holds in all three loops.
       invariant searched(plain, [tail] + tails) == goal
 
       proof new_cells_agree(plain, tails, cells, back, current, tail)
@@ -98,18 +120,22 @@ pub fn sweep(edit cells: [Links]) -> FreeList {
   require cells.size <= layout.max_cells
   claim never allocates
   claim if is_at_rest(old cells) { is_at_rest(cells) }
-  tested claim every i, before in old cells {
-    if before.head >= flag {
-      cells[i].head == before.head - flag and cells[i].tail == before.tail
-    } else {
-      cells[i].head == vacant
-    }
-  }
+  claim every i in 0..cells.size { is_swept((old cells)[i], cells[i]) }
+  claim result.size == search.unmarked_count(old cells)
+
+  // A free cell that was marked would stay free, and be left off the list.
+  spec no_free_cell_is_marked = every cell in old cells { cell.head != vacant + flag }
+  claim if no_free_cell_is_marked { result.matches(cells) }
 
   // Going backward leaves the list in rising order, so that new cells are neighbors in memory.
   var first = nil, size = 0
   for index in reverse 0..cells.size {
-    invariant first < flag and if is_at_rest(old cells) { is_at_rest(cells) }
+    invariant first < flag and every i in 0..index { cells[i] == (old cells)[i] }
+    invariant every i in index..cells.size { is_swept((old cells)[i], cells[i]) }  // The part done.
+    invariant size == search.unmarked_count((old cells)[index..])
+    invariant if no_free_cell_is_marked {
+      is_chained(cells, index, first) and size == cells[index..].count(cell => is_free(cell))
+    }
 
     // Live and dead cells are mixed at random, so a mask does better here than a branch.
     Links { head, tail } = cells[index]
@@ -120,6 +146,15 @@ pub fn sweep(edit cells: [Links]) -> FreeList {
   }
 
   FreeList { first, size }
+}
+
+// A marked cell has lost its mark and nothing else, and any other is free.
+pub spec fn is_swept(before: Links, after: Links) -> Bool {
+  if is_marked(before) {
+    after.head == before.head - flag and after.tail == before.tail
+  } else {
+    is_free(after) and after.tail < flag
+  }
 }
 
 fn pick(mask: u32, if_ones: u32, if_zeros: u32) -> u32 {
