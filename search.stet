@@ -72,3 +72,61 @@ pub proof fn nil_adds_nothing(cells: [Links], top: u32, rest: [u32]) {
 
   one_after_another(cells, [top], [nil] + rest)
 }
+
+// The next two lemmas say that the search is right, without looking at how it works. It misses
+// nothing: no root, and no link out of a cell that it marked, leads to a cell that's unmarked.
+pub proof fn misses_nothing(cells: [Links], stack: [u32]) {
+  decreases (unmarked_count(cells), stack.size)
+
+  spec after = searched(cells, stack)
+  claim every word in stack { not is_new(after, word) }
+  claim every i in 0..cells.size {
+    if not is_marked(cells[i]) and is_marked(after[i]) {
+      not is_new(after, cells[i].head) and not is_new(after, cells[i].tail)
+    }
+  }
+
+  changes_no_link(cells, stack)
+  if stack.first() is some(word) {
+    if is_new(cells, word) {
+      cell = cells[word]
+      marked = cells.with_item_at(word, with_mark(cell))
+      next = [cell.head, cell.tail] + stack[1..]
+      misses_nothing(marked, next)
+      changes_no_link(marked, next)
+      prove next[0] == cell.head and next[1] == cell.tail
+      prove every i in 1..stack.size { stack[i] == next[i + 1] }
+    } else {
+      misses_nothing(cells, stack[1..])
+    }
+  }
+}
+
+// And it finds nothing extra: it stays inside any group of cells that has the roots, and that no
+// link leads out of. So each cell that it marks is at the end of a chain of links from a root.
+pub proof fn stays_inside(cells: [Links], stack: [u32], group: [Bool]) {
+  require group.size == cells.size, every word in stack { is_inside(group, word) }
+  require every i in 0..cells.size {
+    if group[i] and not is_marked(cells[i]) {
+      is_inside(group, cells[i].head) and is_inside(group, cells[i].tail)
+    }
+  }
+
+  decreases (unmarked_count(cells), stack.size)
+  claim every i in 0..cells.size { group[i] or searched(cells, stack)[i] == cells[i] }
+
+  if stack.first() is some(word) {
+    if is_new(cells, word) {
+      cell = cells[word]
+      stays_inside(
+        cells.with_item_at(word, with_mark(cell)),
+        [cell.head, cell.tail] + stack[1..],
+        group,
+      )
+    } else {
+      stays_inside(cells, stack[1..], group)
+    }
+  }
+}
+
+spec fn is_inside(group: [Bool], word: u32) -> Bool { word >= group.size or group[word] }
