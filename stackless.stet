@@ -2,8 +2,11 @@
 
 pub module
 
-import ./collector { FreeList }
-import ./layout { Links, nil, vacant }
+part proofs/collection
+
+import ./collector { FreeList, is_free }
+import ./layout { Links, flag, nil, vacant }
+import ./search { is_marked, searched }
 
 pub const min_number = layout.min_number
 pub const max_number = layout.max_number
@@ -31,12 +34,26 @@ OutOfCells is Shown {
 
 pub type Memory { cells: List<Links>, roots: List<u32>, free: FreeList }
   where cells.size <= max_cells
-  claim collector.is_at_rest(@cells)
+  // Between calls, none of the collector's flags is set.
+  claim every cell in @cells { cell.head < flag and cell.tail < flag }
+  // No root, and no cell that's in use, links to a free cell.
+  claim every root in @roots { is_storable(@cells, root) }
+  claim every cell in @cells {
+    is_free(cell) or (is_storable(@cells, cell.head) and is_storable(@cells, cell.tail))
+  }
+  // The free list has each free cell once and no other, and `free_count()` is how many there are.
+  claim @free.matches(@cells)
+
+// The word is nil, a number or a link to a cell that's in use.
+spec fn is_storable(cells: [Links], word: u32) -> Bool {
+  word == nil or layout.is_number(word) or (word < cells.size and not is_free(cells[word]))
+}
 
 // Makes a memory whose cells are all free, and whose roots, numbered from 0, all hold nil.
 pub fn Memory.new(cell_count: CellCount, root_count: Size) -> Memory {
   claim result.cell_count() == cell_count and result.root_count() == root_count
   claim every slot in 0..root_count { result.root(slot) == :nil }
+  claim result.free_count() == cell_count and every cell: Cell { not result.is_in_use(cell) }
 
   var cells = List.filled(cell_count, Links { head: nil, tail: nil })
   free = collector.sweep(edit cells)
@@ -79,10 +96,7 @@ pub fn Memory.cons(edit self, head: Value, tail: Value) -> Cell fails OutOfCells
   }
 
   if @free.size == 0 {
-    // These marks last until the sweep at the end of `collect`.
-    collector.mark(edit @cells, to_word(head))
-    collector.mark(edit @cells, to_word(tail))
-    @collect()
+    @collect_keeping(head, tail)
     if @free.size == 0 { fail OutOfCells {} }
   }
 
@@ -109,7 +123,29 @@ pub fn Memory.reserve(edit self, count: Size) fails OutOfCells {
 pub fn Memory.collect(edit self) {
   claim never allocates
 
-  for root in @roots { collector.mark(edit @cells, root) }
+  @collect_keeping(:nil, :nil)
+}
+
+// Collects as if the two values were roots too.
+fn Memory.collect_keeping(edit self, head: Value, tail: Value) {
+  proved require @can_store(head), @can_store(tail)
+  claim @can_store(head) and @can_store(tail)
+  claim @roots == old @roots
+
+  spec kept: [u32] = [to_word(head), to_word(tail)]
+  proof search.one_after_another(@cells, [to_word(head)], [to_word(tail)])
+  collector.mark(edit @cells, to_word(head))
+  collector.mark(edit @cells, to_word(tail))
+  for done, root in @roots {
+    invariant collector.is_at_rest(@cells) and @cells == searched(old @cells, kept + @roots[..done])
+
+    proof search.one_after_another(old @cells, kept + @roots[..done], [root])
+    prove kept + @roots[..done] + [root] == kept + @roots[..done + 1]
+    collector.mark(edit @cells, root)
+  }
+
+  prove @cells == searched(old @cells, kept + @roots)
+  proof marks_are_sound(old @cells, kept + @roots)
   @free = collector.sweep(edit @cells)
 }
 
@@ -161,7 +197,7 @@ pub fn Memory.set_root(edit self, slot: Size, value: Value) {
 
 fn to_word(value: Value) -> u32 {
   claim to_value(result) == value
-  claim result != vacant and result < layout.flag
+  claim result != vacant and result < flag
 
   match value {
     :nil => nil

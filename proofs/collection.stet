@@ -1,0 +1,26 @@
+// Why a collection leaves a Memory as its claims say.
+part of stackless
+
+// Where nothing links to a free cell, a search marks no free cell, and all that a root or a marked
+// cell links to is marked too. So the sweep leaves no link dangling.
+proof fn marks_are_sound(cells: [Links], roots: [u32]) {
+  require cells.size <= max_cells, every root in roots { is_storable(cells, root) }
+  require every cell in cells {
+    is_free(cell) or (is_storable(cells, cell.head) and is_storable(cells, cell.tail))
+  }
+
+  spec marked = searched(cells, roots)
+  claim search.only_marks_added(cells, marked)
+  claim every root in roots { not search.is_new(marked, root) }
+  claim every i in 0..cells.size {
+    if is_marked(marked[i]) {
+      not is_free(cells[i])
+        and not search.is_new(marked, cells[i].head)
+        and not search.is_new(marked, cells[i].tail)
+    }
+  }
+
+  search.changes_no_link(cells, roots)
+  search.misses_nothing(cells, roots)
+  search.stays_inside(cells, roots, cells.map(cell => not is_free(cell)))
+}
