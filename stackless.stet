@@ -76,6 +76,37 @@ pub fn Memory.can_store(self, value: Value) -> Bool {
   if value is :cell(cell) { @is_in_use(cell) } else { true }
 }
 
+// Whether a plain search with a stack reaches the cell, from the roots or from one of these values.
+pub spec fn Memory.is_live(self, cell: Cell, also: [Value]) -> Bool {
+  cell.index < @cells.size and is_marked(@searched_cells(also)[cell.index])
+}
+
+// How many cells that search doesn't reach, so that they're either free or garbage.
+pub spec fn Memory.dead_count(self, also: [Value]) -> Int {
+  search.unmarked_count(@searched_cells(also))
+}
+
+spec fn Memory.searched_cells(self, also: [Value]) -> [Links] {
+  searched(@cells, also.map(value => to_word(value)) + @roots)
+}
+
+// Each cell that was live is still in use, and holds what it did.
+pub spec fn Memory.keeps_live_cells(self, before: Memory, also: [Value]) -> Bool {
+  @cells.size == before.cells.size and every cell: Cell {
+    if before.is_live(cell, also) {
+      @is_in_use(cell) and @cells[cell.index] == before.cells[cell.index]
+    }
+  }
+}
+
+// This is what a collection leaves: the same roots and live cells, and every other cell free.
+pub spec fn Memory.is_collected_from(self, before: Memory, also: [Value]) -> Bool {
+  @roots == before.roots
+    and @keeps_live_cells(before, also)
+    and @free_count() == before.dead_count(also)
+    and every cell: Cell { @is_in_use(cell) == before.is_live(cell, also) }
+}
+
 // Hands out a cell that holds these two values. If no cell is free it collects first, and that
 // collection keeps the two values as well as the roots.
 pub fn Memory.cons(edit self, head: Value, tail: Value) -> Cell fails OutOfCells {
@@ -115,6 +146,12 @@ pub fn Memory.reserve(edit self, count: Size) fails OutOfCells {
   claim succeeds == (@free_count() >= count)
   claim if (old self).free_count() >= count { identical(self, old self) }
 
+  // It fails just when there's too little garbage to make room. If it fails, it has still
+  // collected.
+  claim fails == ((old self).dead_count([]) < count)
+  claim if (old self).free_count() < count { @is_collected_from(old self, []) }
+
+  proof free_cells_are_dead(self, [])
   if @free.size < count { @collect() }
   if @free.size < count { fail OutOfCells {} }
 }
@@ -122,7 +159,9 @@ pub fn Memory.reserve(edit self, count: Size) fails OutOfCells {
 // Frees every cell that the roots don't lead to. The others keep their places and their contents.
 pub fn Memory.collect(edit self) {
   claim never allocates
+  claim @is_collected_from(old self, [])
 
+  proof nil_keeps_nothing(self)
   @collect_keeping(:nil, :nil)
 }
 
@@ -130,9 +169,10 @@ pub fn Memory.collect(edit self) {
 fn Memory.collect_keeping(edit self, head: Value, tail: Value) {
   proved require @can_store(head), @can_store(tail)
   claim @can_store(head) and @can_store(tail)
-  claim @roots == old @roots
+  claim @is_collected_from(old self, [head, tail])
 
   spec kept: [u32] = [to_word(head), to_word(tail)]
+  prove [head, tail].map(value => to_word(value)) == kept
   proof search.one_after_another(@cells, [to_word(head)], [to_word(tail)])
   collector.mark(edit @cells, to_word(head))
   collector.mark(edit @cells, to_word(tail))

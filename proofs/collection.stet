@@ -24,3 +24,23 @@ proof fn marks_are_sound(cells: [Links], roots: [u32]) {
   search.misses_nothing(cells, roots)
   search.stays_inside(cells, roots, cells.map(cell => not is_free(cell)))
 }
+
+proof fn nil_keeps_nothing(memory: Memory) {
+  claim memory.searched_cells([:nil, :nil]) == memory.searched_cells([])
+
+  prove [Value.nil, :nil].map(value => to_word(value)) + memory.roots
+    == [nil] + ([nil] + memory.roots)
+
+  search.nil_adds_nothing(memory.cells, nil, memory.roots)
+}
+
+proof fn free_cells_are_dead(memory: Memory, also: [Value]) {
+  require every value in also { memory.can_store(value) }
+  claim every cell: Cell {
+    if memory.is_live(cell, also) { memory.is_in_use(cell) }
+  }
+
+  claim memory.free_count() <= memory.dead_count(also)
+
+  marks_are_sound(memory.cells, also.map(value => to_word(value)) + memory.roots)
+}
