@@ -126,8 +126,33 @@ pub fn Memory.cons(edit self, head: Value, tail: Value) -> Cell fails OutOfCells
       and @same_cells_but(old self, result)
   }
 
+  // A live cell is never handed out again, freed or changed.
+  spec values = [head, tail]
+  claim if succeeds { not (old self).is_live(result, values) }
+  claim @keeps_live_cells(old self, values)
+
+  // It fails just when every cell is live, and then it changes nothing.
+  claim fails == ((old self).dead_count(values) == 0)
+  claim if fails { identical(self, old self) }
+
+  // If it collects, it frees all the garbage.
+  claim if succeeds and (old self).free_count() == 0 {
+    @free_count() == (old self).dead_count(values) - 1 and every cell: Cell {
+      @is_in_use(cell) == (cell == result or (old self).is_live(cell, values))
+    }
+  }
+
+  // It hands out the lowest free cell.
+  claim if succeeds {
+    every cell: Cell {
+      if cell.index < result.index { @is_in_use(cell) }
+    }
+  }
+
+  proof free_cells_are_dead(self, values)
   if @free.size == 0 {
     @collect_keeping(head, tail)
+    proof nothing_freed_changes_nothing(old self, self, values)
     if @free.size == 0 { fail OutOfCells {} }
   }
 

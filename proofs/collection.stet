@@ -44,3 +44,19 @@ proof fn free_cells_are_dead(memory: Memory, also: [Value]) {
 
   marks_are_sound(memory.cells, also.map(value => to_word(value)) + memory.roots)
 }
+
+proof fn nothing_freed_changes_nothing(before: Memory, after: Memory, also: [Value]) {
+  require after.is_collected_from(before, also), before.free_count() == 0
+  claim if after.free_count() == 0 { identical(after, before) }
+
+  if after.free_count() == 0 {
+    count_range(after.cells, cell => is_free(cell))
+    count_range(before.cells, cell => is_free(cell))
+    prove every i in 0..after.cells.size { after.cells[i] == before.cells[i] } by {
+      prove after.is_in_use(Cell { index: u32(i) })
+    }
+
+    prove after.cells == before.cells
+    prove after.free.first == nil and before.free.first == nil
+  }
+}
