@@ -4,8 +4,9 @@
 // the head, is the link that's turned around at the moment.
 part proofs/route
 
+import cost
 import ./layout { Links, flag, nil, vacant }
-import ./search { is_marked, is_new, searched, with_mark }
+import ./search { is_marked, is_new, searched, unmarked_count, with_mark }
 
 // The free cells, each of which has `vacant` in its head and the next one, or nil, in its tail.
 pub data FreeList { first: u32, size: Size }
@@ -41,6 +42,10 @@ pub fn mark(edit cells: [Links], root: u32) {
   // The walk would lose its way at a tail that was flagged beforehand, or if nil could be a link.
   proved require cells.size <= layout.max_cells, is_at_rest(cells)
   claim never allocates
+  claim never panics
+
+  // Its loops end, after one step down and one step up for each cell that it marks.
+  claim cost.steps() <= 2 * (unmarked_count(old cells) - unmarked_count(cells))
 
   // It marks just the cells that a plain search does, and every link is exactly as it was.
   claim cells == searched(old cells, [root])
@@ -59,6 +64,8 @@ pub fn mark(edit cells: [Links], root: u32) {
 
     // The walk's cells differ from the search's only in the links that are turned around.
     invariant unwinds_to(plain, tails, cells, back, current)
+    invariant cost.steps() + tails.size <= 2 * (unmarked_count(old cells) - unmarked_count(plain))
+    decreases unmarked_count(plain)
 
     proof new_cells_agree(plain, tails, cells, back, current, current)
     proof marking_keeps_route(plain, tails, cells, back, current, current)
@@ -84,6 +91,8 @@ pub fn mark(edit cells: [Links], root: u32) {
       invariant current < cells.size and is_marked(cells[current]) and tail == cells[current].tail
       invariant unwinds_to(plain, tails, cells, back, current)  // This holds in all three loops.
       invariant searched(plain, [tail] + tails) == goal
+      invariant cost.steps() + tails.size < 2 * (unmarked_count(old cells) - unmarked_count(plain))
+      decreases tails.size
 
       proof new_cells_agree(plain, tails, cells, back, current, tail)
 
@@ -91,6 +100,9 @@ pub fn mark(edit cells: [Links], root: u32) {
       while back != nil and cells[back].tail >= flag {
         invariant unwinds_to(plain, tails, cells, back, current)
         invariant searched(plain, tails) == goal
+        invariant cost.steps() + tails.size
+          <= 2 * (unmarked_count(old cells) - unmarked_count(plain))
+        decreases tails.size
 
         further_back = cells[back].tail & ~flag
         cells[back].tail = current
@@ -119,9 +131,11 @@ pub fn mark(edit cells: [Links], root: u32) {
 pub fn sweep(edit cells: [Links]) -> FreeList {
   require cells.size <= layout.max_cells
   claim never allocates
+  claim never panics
+  claim cost.steps() <= cells.size
   claim if is_at_rest(old cells) { is_at_rest(cells) }
   claim every i in 0..cells.size { is_swept((old cells)[i], cells[i]) }
-  claim result.size == search.unmarked_count(old cells)
+  claim result.size == unmarked_count(old cells)
 
   // A free cell that was marked would stay free, and be left off the list.
   spec no_free_cell_is_marked = every cell in old cells { cell.head != vacant + flag }
@@ -132,7 +146,7 @@ pub fn sweep(edit cells: [Links]) -> FreeList {
   for index in reverse 0..cells.size {
     invariant first < flag and every i in 0..index { cells[i] == (old cells)[i] }
     invariant every i in index..cells.size { is_swept((old cells)[i], cells[i]) }  // The part done.
-    invariant size == search.unmarked_count((old cells)[index..])
+    invariant size == unmarked_count((old cells)[index..])
     invariant if no_free_cell_is_marked {
       is_chained(cells, index, first) and size == cells[index..].count(cell => is_free(cell))
     }

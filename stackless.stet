@@ -4,6 +4,7 @@ pub module
 
 part proofs/collection
 
+import cost
 import ./collector { FreeList, is_free }
 import ./layout { Links, flag, nil, vacant }
 import ./search { is_marked, searched }
@@ -107,11 +108,17 @@ pub spec fn Memory.is_collected_from(self, before: Memory, also: [Value]) -> Boo
     and every cell: Cell { @is_in_use(cell) == before.is_live(cell, also) }
 }
 
+// A collection's loops go around at most this many times in all: twice for each cell to mark it,
+// once to sweep it, and once for each root.
+pub spec fn Memory.collection_steps(self) -> Int { 3 * @cell_count() + @root_count() }
+
 // Hands out a cell that holds these two values. If no cell is free it collects first, and that
 // collection keeps the two values as well as the roots.
 pub fn Memory.cons(edit self, head: Value, tail: Value) -> Cell fails OutOfCells {
   require @can_store(head), @can_store(tail)
   claim never allocates
+  claim never panics
+  claim cost.steps() <= if (old self).free_count() > 0 { 0 } else { @collection_steps() }
   claim if succeeds {
     @is_in_use(result) and @head(result) == head and @tail(result) == tail
   }
@@ -168,6 +175,8 @@ pub fn Memory.cons(edit self, head: Value, tail: Value) -> Cell fails OutOfCells
 // can be built from parts that no root leads to yet. It collects if too few cells are free.
 pub fn Memory.reserve(edit self, count: Size) fails OutOfCells {
   claim never allocates
+  claim never panics
+  claim cost.steps() <= if (old self).free_count() >= count { 0 } else { @collection_steps() }
   claim succeeds == (@free_count() >= count)
   claim if (old self).free_count() >= count { identical(self, old self) }
 
@@ -184,6 +193,8 @@ pub fn Memory.reserve(edit self, count: Size) fails OutOfCells {
 // Frees every cell that the roots don't lead to. The others keep their places and their contents.
 pub fn Memory.collect(edit self) {
   claim never allocates
+  claim never panics
+  claim cost.steps() <= @collection_steps()
   claim @is_collected_from(old self, [])
 
   proof nil_keeps_nothing(self)
@@ -193,6 +204,8 @@ pub fn Memory.collect(edit self) {
 // Collects as if the two values were roots too.
 fn Memory.collect_keeping(edit self, head: Value, tail: Value) {
   proved require @can_store(head), @can_store(tail)
+  claim never panics
+  claim cost.steps() <= @collection_steps()
   claim @can_store(head) and @can_store(tail)
   claim @is_collected_from(old self, [head, tail])
 
@@ -203,6 +216,7 @@ fn Memory.collect_keeping(edit self, head: Value, tail: Value) {
   collector.mark(edit @cells, to_word(tail))
   for done, root in @roots {
     invariant collector.is_at_rest(@cells) and @cells == searched(old @cells, kept + @roots[..done])
+    invariant cost.steps() + 2 * search.unmarked_count(@cells) <= 2 * @cells.size + done
 
     proof search.one_after_another(old @cells, kept + @roots[..done], [root])
     prove kept + @roots[..done] + [root] == kept + @roots[..done + 1]
@@ -216,24 +230,31 @@ fn Memory.collect_keeping(edit self, head: Value, tail: Value) {
 
 pub fn Memory.head(self, cell: Cell) -> Value {
   require @is_in_use(cell)
+  claim never panics
+  claim @can_store(result)
 
   to_value(@cells[cell.index].head)
 }
 
 pub fn Memory.tail(self, cell: Cell) -> Value {
   require @is_in_use(cell)
+  claim never panics
+  claim @can_store(result)
 
   to_value(@cells[cell.index].tail)
 }
 
 pub fn Memory.root(self, slot: Size) -> Value {
   require slot < @root_count()
+  claim never panics
+  claim @can_store(result)
 
   to_value(@roots[slot])
 }
 
 pub fn Memory.set_head(edit self, cell: Cell, value: Value) {
   require @is_in_use(cell), @can_store(value)
+  claim never panics
   claim @is_in_use(cell) and @head(cell) == value
   claim @cells[cell.index].tail == (old @cells)[cell.index].tail
   claim @same_cells_but(old self, cell) and @roots == old @roots and @free == old @free
@@ -243,6 +264,7 @@ pub fn Memory.set_head(edit self, cell: Cell, value: Value) {
 
 pub fn Memory.set_tail(edit self, cell: Cell, value: Value) {
   require @is_in_use(cell), @can_store(value)
+  claim never panics
   claim @is_in_use(cell) and @tail(cell) == value
   claim @cells[cell.index].head == (old @cells)[cell.index].head
   claim @same_cells_but(old self, cell) and @roots == old @roots and @free == old @free
@@ -253,6 +275,7 @@ pub fn Memory.set_tail(edit self, cell: Cell, value: Value) {
 // Keeps the value, and all that it leads to, until this root is given another.
 pub fn Memory.set_root(edit self, slot: Size, value: Value) {
   require slot < @root_count(), @can_store(value)
+  claim never panics
   claim @root(slot) == value
   claim @roots == (old @roots).with_item_at(slot, @roots[slot])
   claim @cells == old @cells and @free == old @free
