@@ -2,7 +2,7 @@
 
 pub module
 
-part proofs/collection
+part live, proofs/collection
 
 import cost
 import ./collector { FreeList, is_free }
