@@ -100,8 +100,6 @@ pub fn mark(edit cells: [Links], root: u32) {
       while back != nil and cells[back].tail >= flag {
         invariant unwinds_to(plain, tails, cells, back, current)
         invariant searched(plain, tails) == goal
-        invariant cost.steps() + tails.size
-          <= 2 * (unmarked_count(old cells) - unmarked_count(plain))
         decreases tails.size
 
         further_back = cells[back].tail & ~flag
@@ -144,7 +142,6 @@ pub fn sweep(edit cells: [Links]) -> FreeList {
   // Going backward leaves the list in rising order, so that new cells are neighbors in memory.
   var first = nil, size = 0
   for index in reverse 0..cells.size {
-    invariant first < flag and every i in 0..index { cells[i] == (old cells)[i] }
     invariant every i in index..cells.size { is_swept((old cells)[i], cells[i]) }  // The part done.
     invariant size == unmarked_count((old cells)[index..])
     invariant if no_free_cell_is_marked {

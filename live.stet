@@ -18,8 +18,6 @@ pub proof fn all_within_reach_is_live(memory: Memory, also: [Value]) {
 
   words = also.map(value => to_word(value)) + memory.roots
   marks_are_sound(memory.cells, words)
-  prove every i in 0..also.size { words[i] == to_word(also[i]) }
-  prove every i in 0..memory.roots.size { words[also.size + i] == memory.roots[i] }
 }
 
 // Nothing else is: the live cells are in every group that those calls can't lead out of.

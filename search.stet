@@ -93,9 +93,6 @@ pub proof fn misses_nothing(cells: [Links], stack: [u32]) {
       marked = cells.with_item_at(word, with_mark(cell))
       next = [cell.head, cell.tail] + stack[1..]
       misses_nothing(marked, next)
-      changes_no_link(marked, next)
-      prove next[0] == cell.head and next[1] == cell.tail
-      prove every i in 1..stack.size { stack[i] == next[i + 1] }
     } else {
       misses_nothing(cells, stack[1..])
     }

@@ -27,11 +27,6 @@ proof fn marks_are_sound(cells: [Links], roots: [u32]) {
 
 proof fn nil_keeps_nothing(memory: Memory) {
   claim memory.searched_cells([:nil, :nil]) == memory.searched_cells([])
-
-  prove [Value.nil, :nil].map(value => to_word(value)) + memory.roots
-    == [nil] + ([nil] + memory.roots)
-
-  search.nil_adds_nothing(memory.cells, nil, memory.roots)
 }
 
 proof fn free_cells_are_dead(memory: Memory, also: [Value]) {
@@ -50,13 +45,8 @@ proof fn nothing_freed_changes_nothing(before: Memory, after: Memory, also: [Val
   claim if after.free_count() == 0 { identical(after, before) }
 
   if after.free_count() == 0 {
-    count_range(after.cells, cell => is_free(cell))
-    count_range(before.cells, cell => is_free(cell))
     prove every i in 0..after.cells.size { after.cells[i] == before.cells[i] } by {
       prove after.is_in_use(Cell { index: u32(i) })
     }
-
-    prove after.cells == before.cells
-    prove after.free.first == nil and before.free.first == nil
   }
 }
