@@ -10,9 +10,8 @@
 4. I'm told that the cells have run out only when there's no garbage left to make room.
 5. A collection works with memory full: it uses two bits in each cell and a handful of variables, and no recursion.
 6. A collection's time grows linearly with the heap, and a list nested several million deep takes seconds at most.
+7. Between calls, no flag is set, no root or cell in use links to a free cell, and the free list has each free cell once.
 
 ## Other rules
-- After a collection, free cells are handed out from the lowest index up.
-- A `reserve` that fails has still collected.
 - The number of roots is fixed when the memory is made, and a root's number that's out of range panics.
 - A memory may have no cells, or no roots.

@@ -43,19 +43,26 @@ A head, a tail or a root holds a `Value`, which is `:nil`, `:number(n)` or `:cel
 A collection takes time in proportion to the cells and the roots. On one core, with a list of five million cells among half as much garbage, it took about 40 ms, whether the list was nested, flat, shared or looped. With the cells shuffled, so that every step misses the cache, it took 1.2 s. To measure it yourself, run `stet build test/deep_lists.stet -o tmp/deep && tmp/deep 5000000`.
 
 ## What's proved
-- Every value reads back as it was stored, and no number can be mistaken for a link, for a free cell or for one of the collector's bits.
+A cell is *live* if a plain search with a stack reaches it from the roots, or during a `cons`, from its two values. That search is in search.stet. The live cells are proved to be just those that you can get to by `root`, `head` and `tail`. All of this holds for every Memory, however its lists share cells or loop:
+
+- **After marking, every link is exactly as it was,** and the marked cells are those that the search reaches.
+- **A collection keeps precisely the live cells,** with their places and contents, frees all the rest, and leaves the roots alone. That goes for `collect`, and for a `cons` or a `reserve` that collects.
+- **A live cell is never handed out again.** `cons` hands out the lowest free cell, which then holds the two values that it was given. If a cell was free already, it doesn't collect, and changes no other cell.
+- **`OutOfCells` comes exactly when collecting can't help.** `cons` fails just when every cell is live, and then changes nothing. `reserve` fails just when the free cells and the garbage together are too few, and has then collected. If it succeeds, enough cells are free, and if there were enough already, it changes nothing.
+- **Between calls,** none of the collector's bits is set, no root or cell in use links to a free cell, and the free list has each free cell once, `free_count()` of them in all. A new Memory is all free.
+- **A collection ends, in linear time.** Its loops go around at most three times for each cell and once for each root. A `cons` or a `reserve` that doesn't collect has no loop to run.
 - `set_head`, `set_tail` and `set_root` change the one place that they name, and nothing else.
-- A new cell holds the two values that it was given. If `cons` didn't have to collect, it changed no other cell.
-- `reserve` succeeds exactly when it leaves enough cells free, and changes nothing if there were enough already.
+- Every value reads back as it was stored, and no number can be mistaken for a link, for a free cell or for one of the collector's bits.
+- Reading, storing, `cons`, `reserve` and `collect` never panic if they're given cells that are in use and roots that exist. That rules out running out of stack, however deep a list is.
 
 The compiler also checks that `cons`, `reserve` and `collect` allocate no memory.
 
+The proofs stop at the package's calls. They don't show that your program roots the cells that it still needs, so a name that you kept for a collected cell may come to mean a new one. The limit on time is in Stet's count of steps, and not in seconds.
+
 ## What's checked on every call
-- `cons` hands out only a cell that's labeled as free.
-- A free cell can't be read, written or linked to.
+A call panics if it's asked to read, write or link to a cell that isn't in use, or is given a root that's out of range. Tests try each of those refusals.
 
 ## What's only tested
-Marking and sweeping aren't proved, so these are only tested:
-- **Every link is restored, and the cells marked are those that a plain search with a stack reaches.** That's tried on every way to link up to four cells, and on random heaps of up to a thousand.
-- **The sweep frees exactly the rest, a live cell is never handed out again, and `OutOfCells` comes only when collecting can't help.** Random runs of calls are compared with a plain model after every step.
-- **Depth needs no stack, and little time.** Seven shapes of five million cells each have to be collected within ten seconds, with every link intact.
+- **A list several million deep takes seconds at most.** Seven shapes of five million cells each have to be collected within ten seconds, with every link intact.
+
+Tests also check the proved rules against a second search and a model, which share nothing with the claims: on every way to link up to four cells, on random heaps of up to a thousand, and after each step of random runs of calls.
