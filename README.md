@@ -50,19 +50,19 @@ A cell is *live* if a plain search with a stack reaches it from the roots, or du
 - **A live cell is never handed out again.** `cons` hands out the lowest free cell, which then holds the two values that it was given. If a cell was free already, it doesn't collect, and changes no other cell.
 - **`OutOfCells` comes exactly when collecting can't help.** `cons` fails just when every cell is live, and then changes nothing. `reserve` fails just when the free cells and the garbage together are too few, and has then collected. If it succeeds, enough cells are free, and if there were enough already, it changes nothing.
 - **Between calls,** none of the collector's bits is set, no root or cell in use links to a free cell, and the free list has each free cell once, `free_count()` of them in all. A new Memory is all free.
-- **A collection ends, in linear time.** Its loops go around at most three times for each cell and once for each root. A `cons` or a `reserve` that doesn't collect has no loop to run.
+- **A collection always ends.**
 - `set_head`, `set_tail` and `set_root` change the one place that they name, and nothing else.
 - Every value reads back as it was stored, and no number can be mistaken for a link, for a free cell or for one of the collector's bits.
 - Reading, storing, `cons`, `reserve` and `collect` never panic if they're given cells that are in use and roots that exist. That rules out running out of stack, however deep a list is.
 
 The compiler also checks that `cons`, `reserve` and `collect` allocate no memory.
 
-The proofs stop at the package's calls. They don't show that your program roots the cells that it still needs, so a name that you kept for a collected cell may come to mean a new one. The limit on time is in Stet's count of steps, and not in seconds.
+The proofs stop at the package's calls. They don't show that your program roots the cells that it still needs, so a name that you kept for a collected cell may come to mean a new one. Nor do they say how long a collection takes.
 
 ## What's checked on every call
 A call panics if it's asked to read, write or link to a cell that isn't in use, or is given a root that's out of range. Tests try each of those refusals.
 
 ## What's only tested
-- **A list several million deep takes seconds at most.** Seven shapes of five million cells each have to be collected within ten seconds, with every link intact.
+- **Time grows linearly, and a list several million deep takes seconds at most.** Seven shapes of five million cells each, held by 100,000 roots, have to be collected within ten seconds, with every link intact.
 
 Tests also check the proved rules against a second search and a model, which share nothing with the claims: on every way to link up to four cells, on random heaps of up to a thousand, and after each step of random runs of calls.

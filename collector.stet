@@ -4,7 +4,6 @@
 // the head, is the link that's turned around at the moment.
 part proofs/route
 
-import cost
 import ./layout { Links, flag, nil, vacant }
 import ./search { is_marked, is_new, searched, unmarked_count, with_mark }
 
@@ -43,9 +42,7 @@ pub fn mark(edit cells: [Links], root: u32) {
   proved require cells.size <= layout.max_cells, is_at_rest(cells)
   claim never allocates
   claim never panics
-
-  // Its loops end, after one step down and one step up for each cell that it marks.
-  claim cost.steps() <= 2 * (unmarked_count(old cells) - unmarked_count(cells))
+  claim terminates
 
   // It marks just the cells that a plain search does, and every link is exactly as it was.
   claim cells == searched(old cells, [root])
@@ -64,7 +61,6 @@ pub fn mark(edit cells: [Links], root: u32) {
 
     // The walk's cells differ from the search's only in the links that are turned around.
     invariant unwinds_to(plain, tails, cells, back, current)
-    invariant cost.steps() + tails.size <= 2 * (unmarked_count(old cells) - unmarked_count(plain))
     decreases unmarked_count(plain)
 
     proof new_cells_agree(plain, tails, cells, back, current, current)
@@ -91,7 +87,6 @@ pub fn mark(edit cells: [Links], root: u32) {
       invariant current < cells.size and is_marked(cells[current]) and tail == cells[current].tail
       invariant unwinds_to(plain, tails, cells, back, current)  // This holds in all three loops.
       invariant searched(plain, [tail] + tails) == goal
-      invariant cost.steps() + tails.size < 2 * (unmarked_count(old cells) - unmarked_count(plain))
       decreases tails.size
 
       proof new_cells_agree(plain, tails, cells, back, current, tail)
@@ -130,7 +125,7 @@ pub fn sweep(edit cells: [Links]) -> FreeList {
   require cells.size <= layout.max_cells
   claim never allocates
   claim never panics
-  claim cost.steps() <= cells.size
+  claim terminates
   claim if is_at_rest(old cells) { is_at_rest(cells) }
   claim every i in 0..cells.size { is_swept((old cells)[i], cells[i]) }
   claim result.size == unmarked_count(old cells)

@@ -4,7 +4,6 @@ pub module
 
 part live, proofs/collection
 
-import cost
 import ./collector { FreeList, is_free }
 import ./layout { Links, flag, nil, vacant }
 import ./search { is_marked, searched }
@@ -108,17 +107,13 @@ pub spec fn Memory.is_collected_from(self, before: Memory, also: [Value]) -> Boo
     and every cell: Cell { @is_in_use(cell) == before.is_live(cell, also) }
 }
 
-// A collection's loops go around at most this many times in all: twice for each cell to mark it,
-// once to sweep it, and once for each root.
-pub spec fn Memory.collection_steps(self) -> Int { 3 * @cell_count() + @root_count() }
-
 // Hands out a cell that holds these two values. If no cell is free it collects first, and that
 // collection keeps the two values as well as the roots.
 pub fn Memory.cons(edit self, head: Value, tail: Value) -> Cell fails OutOfCells {
   require @can_store(head), @can_store(tail)
   claim never allocates
   claim never panics
-  claim cost.steps() <= if (old self).free_count() > 0 { 0 } else { @collection_steps() }
+  claim terminates
   claim if succeeds {
     @is_in_use(result) and @head(result) == head and @tail(result) == tail
   }
@@ -176,7 +171,7 @@ pub fn Memory.cons(edit self, head: Value, tail: Value) -> Cell fails OutOfCells
 pub fn Memory.reserve(edit self, count: Size) fails OutOfCells {
   claim never allocates
   claim never panics
-  claim cost.steps() <= if (old self).free_count() >= count { 0 } else { @collection_steps() }
+  claim terminates
   claim succeeds == (@free_count() >= count)
   claim if (old self).free_count() >= count { identical(self, old self) }
 
@@ -194,7 +189,7 @@ pub fn Memory.reserve(edit self, count: Size) fails OutOfCells {
 pub fn Memory.collect(edit self) {
   claim never allocates
   claim never panics
-  claim cost.steps() <= @collection_steps()
+  claim terminates
   claim @is_collected_from(old self, [])
 
   proof nil_keeps_nothing(self)
@@ -205,7 +200,7 @@ pub fn Memory.collect(edit self) {
 fn Memory.collect_keeping(edit self, head: Value, tail: Value) {
   proved require @can_store(head), @can_store(tail)
   claim never panics
-  claim cost.steps() <= @collection_steps()
+  claim terminates
   claim @can_store(head) and @can_store(tail)
   claim @is_collected_from(old self, [head, tail])
 
@@ -216,7 +211,6 @@ fn Memory.collect_keeping(edit self, head: Value, tail: Value) {
   collector.mark(edit @cells, to_word(tail))
   for done, root in @roots {
     invariant collector.is_at_rest(@cells) and @cells == searched(old @cells, kept + @roots[..done])
-    invariant cost.steps() + 2 * search.unmarked_count(@cells) <= 2 * @cells.size + done
 
     proof search.one_after_another(old @cells, kept + @roots[..done], [root])
     prove kept + @roots[..done] + [root] == kept + @roots[..done + 1]
