@@ -213,7 +213,6 @@ fn Memory.collect_keeping(edit self, head: Value, tail: Value) {
     invariant collector.is_at_rest(@cells) and @cells == searched(old @cells, kept + @roots[..done])
 
     proof search.one_after_another(old @cells, kept + @roots[..done], [root])
-    prove kept + @roots[..done] + [root] == kept + @roots[..done + 1]
     collector.mark(edit @cells, root)
   }
 
