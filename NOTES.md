@@ -2,6 +2,7 @@
 
 ## Open questions
 - The spec doesn't say what a number is. Here it's a 30-bit integer, which fits in a link. A calculator that wants fractions has to keep the digits and the exponent in a cell's two links. Is that enough?
+- Should a name that a program kept for a collected cell always be refused? Here it's refused only while the cell is free. Once the cell is handed out again, which may be by the same `cons`, the old name silently means the new cell, so a program that forgets a root gets a wrong list and no error. A cell from another memory is mistaken in the same way. To tell them apart, each cell would need a count of its uses, which is more than the spec's couple of bits. The other way is to refuse every name from before the last collection, even a live cell's, so that programs have to read their cells from the roots again after each `cons`.
 
 ## Rules that must always hold
 1. After marking, every link is exactly as it was, even where lists share cells or loop back on themselves.

@@ -37,7 +37,9 @@ A head, a tail or a root holds a `Value`, which is `:nil`, `:number(n)` or `:cel
 | `free_count()`, `cell_count()`, `root_count()` | Count the free cells, all the cells and the roots. |
 | `is_in_use(cell)`, `can_store(value)` | Say whether a cell is handed out, and whether a value is anything but a link to one that isn't. |
 
-**Only roots keep cells alive, and your variables don't.** Before the next `cons`, store a new cell in a root or in a cell that a root leads to, or pass it to that `cons`. To build from several loose parts, call `reserve` first. Using a cell that was collected panics, until it's handed out again: from then on the old name means the new cell. Use a cell only with the memory that it came from.
+**Only roots keep cells alive, and your variables don't.** `cons`, `reserve` and `collect` may each free any cell that no root leads to, and `reserve` does so even when it fails. So before you call one, store the cells that you still need in a root, or in a cell that a root leads to. The two values that you pass to a `cons` are safe during that call. To build from several loose parts, call `reserve` once for them all, before you make the first.
+
+Using a cell that was collected panics, until it's handed out again: from then on the old name means the new cell. The very `cons` that collects it may do that, so don't count on the panic, or on `is_in_use`, to tell you that a cell was lost. Use a cell only with the memory that it came from, since in another it means the cell at the same index.
 
 ## Speed
 A collection takes time in proportion to the cells and the roots. On one core, with a list of five million cells among half as much garbage, it took about 40 ms, whether the list was nested, flat, shared or looped. With the cells shuffled, so that every step misses the cache, it took 1.2 s. To measure it yourself, run `stet build test/deep_lists.stet -o tmp/deep && tmp/deep 5000000`.

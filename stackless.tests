@@ -78,6 +78,25 @@ test "reserving collects early, so that unrooted parts outlast the next cons" {
   expect memory.reserve(5) fails OutOfCells {}
 }
 
+test "reserving too late frees a part that's already made, even if it then fails" {
+  var memory = Memory(2, 0)
+  part = memory.cons(:number(1), :nil)
+  if each(true, false) {
+    expect memory.reserve(2) succeeds
+  } else {
+    expect memory.reserve(3) fails OutOfCells {}
+  }
+
+  expect not memory.is_in_use(part)
+}
+
+test "the cons that collects an unrooted part may hand it out again, under the same name" {
+  var memory = Memory(1, 0)
+  left = memory.cons(:number(1), :nil)
+  right = memory.cons(:number(2), :nil)
+  expect left == right and memory.is_in_use(left) and memory.head(left) == :number(2)
+}
+
 type Use =
   | cons_head
   | cons_tail
