@@ -65,6 +65,6 @@ The proofs stop at the package's calls. They don't show that your program roots 
 A call panics if it's asked to read, write or link to a cell that isn't in use, or is given a root that's out of range. Tests try each of those refusals.
 
 ## What's only tested
-- **Time grows linearly, and a list several million deep takes seconds at most.** Seven shapes of five million cells each, held by 100,000 roots, have to be collected within ten seconds, with every link intact.
+- **Time grows linearly, and a list several million deep takes seconds at most.** Seven shapes of list have to be collected with every link intact, within a second at half a million cells and within ten at five million. There are 100,000 roots, which first all hold the whole list, and then hold pieces of it, nil and numbers. Reserving and handing out the freed cells, one at a time, has the same limits.
 
 Tests also check the proved rules against a second search and a model, which share nothing with the claims: on every way to link up to four cells, on random heaps of up to a thousand, and after each step of random runs of calls.

@@ -1,13 +1,15 @@
 // Times a collection of each awkward shape of list, and checks every link afterward. A list has
-// five million cells, unless an argument gives another number.
+// half a million cells and then five million, unless an argument gives another number.
 import random
 import stackless { Cell, Memory, Value }
 
-const default_size = 5_000_000
-const time_limit = 10s
+const default_sizes: List<Int> = [500_000, 5_000_000]
 
-// They all hold the same list, so a marker that walked it again for each would never finish.
+// With this many, a collector that went over the list or the heap for each root would be too slow.
 const root_count = 100_000
+
+// It's ten seconds for five million cells. A busy machine could miss a limit of less than a second.
+fn time_limit(size: Int) -> Duration { max(1s, 2us * size) }
 
 type Shape = nested | flat | zigzag | shared | ring | tree | scattered
 
@@ -42,10 +44,29 @@ fn planned_value(link: Int?, position: Int, cells: [Cell]) -> Value {
   if link is some(target) { :cell(cells[target]) } else { :number(position) }
 }
 
-type Harm = changed_link(Shape) | wrong_cells_freed(Shape) | too_slow(Shape)
+// Either every root holds the whole list, or they hold a piece of it, nil and a number in turn.
+type Rooting = whole | mixed
 
-// Fills a memory with a list of `size` cells and half as much garbage, and times the collection.
-fn measure(shape: Shape, size: Int) -> Duration {
+// The pieces start further and further from the list's end, so each has cells that are new to the
+// marker, and the last is the whole list.
+fn root_value(rooting: Rooting, slot: Int, cells: [Cell]) -> Value {
+  if rooting is :whole { return :cell(cells[0]) }
+  slots_left = root_count - 1 - slot
+  match slots_left % 3 {
+    0 => :cell(cells[slots_left * cells.size / root_count])
+    1 => :nil
+    else => :number(slot)
+  }
+}
+
+type Harm =
+  | changed_link(Shape)
+  | wrong_cells_freed(Shape)
+  | slow_collection(Shape)
+  | slow_allocation(Shape)
+
+// Fills a memory with a list of `size` cells and half as much garbage. Returns those cells too.
+fn build(shape: Shape, size: Int) -> (Memory, List<Cell>) {
   garbage_size = size / 2
   var memory = Memory(size + garbage_size, root_count), cells = List<Cell>(), rng = random.new(1)
   var is_kept = List.filled_by(size + garbage_size, index => index < size)
@@ -64,37 +85,49 @@ fn measure(shape: Shape, size: Int) -> Duration {
     memory.set_tail(cell, planned_value(links.tail, position, cells))
   }
 
-  for slot in 0..root_count { memory.set_root(slot, :cell(cells[0])) }
+  (memory, cells)
+}
+
+// Times a collection, and then fills the memory with garbage again.
+fn measure(edit memory: Memory, shape: Shape, rooting: Rooting, cells: [Cell]) {
+  size = cells.size
+  for slot in 0..root_count { memory.set_root(slot, root_value(rooting, slot, cells)) }
   start = Clock.monotonic()
   memory.collect()
-  elapsed = Clock.monotonic() - start
+  collected = Clock.monotonic()
 
-  if memory.free_count() != garbage_size { fail Harm.wrong_cells_freed(shape) }
+  Console.print("{size} {shape.name}, {rooting.name} roots: {(collected - start).ms()} ms")
+  if collected - start > time_limit(size) { fail Harm.slow_collection(shape) }
+  if memory.free_count() != size / 2 { fail Harm.wrong_cells_freed(shape) }
 
   // If any of these were a live cell, its links would change.
-  for _ in 0..garbage_size { _ = memory.cons(:nil, :nil) }
+  for _ in 0..size / 2 {
+    memory.reserve(1)
+    _ = memory.cons(:nil, :nil)
+    if Clock.monotonic() - collected > time_limit(size) { fail Harm.slow_allocation(shape) }
+  }
+
   for position, cell in cells {
     links = plan(shape, position, size)
     is_intact = memory.head(cell) == planned_value(links.head, position, cells)
       and memory.tail(cell) == planned_value(links.tail, position, cells)
     if not is_intact { fail Harm.changed_link(shape) }
   }
-
-  elapsed
 }
 
 fn main() -> u8 {
-  size = match Env.args() {
-    [] => default_size
-    [argument] => argument.to_int() else return usage()
+  sizes: List<Int> = match Env.args() {
+    [] => default_sizes
+    [argument] => [argument.to_int() else return usage()]
     else => return usage()
   }
 
-  if not 1 <= size <= stackless.max_number { return usage() }
-  for shape in Shape.all {
-    elapsed = measure(shape, size)
-    Console.print("{shape.name} {elapsed.ms()} ms")
-    if size <= default_size and elapsed > time_limit { fail Harm.too_slow(shape) }
+  for size in sizes {
+    if not 1 <= size <= stackless.max_number { return usage() }
+    for shape in Shape.all {
+      var (memory, cells) = build(shape, size)
+      for rooting in Rooting.all { measure(edit memory, shape, rooting, cells) }
+    }
   }
 
   0
