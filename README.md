@@ -66,5 +66,6 @@ A call panics if it's asked to read, write or link to a cell that isn't in use, 
 
 ## What's only tested
 - **Time grows linearly, and a list several million deep takes seconds at most.** Seven shapes of list have to be collected with every link intact, within a second at half a million cells and within ten at five million. There are 100,000 roots, which first all hold the whole list, and then hold pieces of it, nil and numbers. Reserving and handing out the freed cells, one at a time, has the same limits.
+- **A cell takes eight bytes, and the collector sets nothing else aside.** A million cells have to be made, filled and collected in eight million bytes and 64 KB.
 
 Tests also check the proved rules against a second search and a model, which share nothing with the claims: on every way to link up to four cells, on random heaps of up to a thousand, and after each step of random runs of calls.

@@ -231,3 +231,16 @@ test "a memory agrees with a plain model after every step" (seed: u64, size: Sma
     for cell, contents in model.cells { expect (memory.head(cell), memory.tail(cell)) == contents }
   }
 }
+
+// `never allocates` would let a Memory set a marking stack aside when it's made, but this wouldn't.
+test "a memory needs eight bytes a cell and no more, even to collect a list that fills it" {
+  size = 1_000_000
+  free_count = tasks.isolated(limits: tasks.Limits { memory: 8 * size + (64 << 10) }, () => {
+    var memory = Memory(size, 1)
+    for _ in 0..size { memory.set_root(0, :cell(memory.cons(memory.root(0), :nil))) }
+    memory.collect()
+    memory.free_count()
+  })
+
+  expect free_count == 0
+}
