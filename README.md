@@ -55,7 +55,7 @@ A cell is *live* if a plain search with a stack reaches it from the roots, or du
 - **A collection always ends.**
 - `set_head`, `set_tail` and `set_root` change the one place that they name, and nothing else.
 - Every value reads back as it was stored, and no number can be mistaken for a link, for a free cell or for one of the collector's bits.
-- Reading, storing, `cons`, `reserve` and `collect` never panic if they're given cells that are in use and roots that exist. That rules out running out of stack, however deep a list is.
+- Reading, storing, `cons`, `reserve` and `collect` never panic if they're given cells that are in use and roots that exist. That rules out running out of stack, however deep a list is. Nor is any size of Memory refused, up to the limit above, if the machine has room for it.
 
 The compiler also checks that `cons`, `reserve` and `collect` allocate no memory.
 
