@@ -24,7 +24,7 @@ fn main() {
 demo/main.stet is a longer example. Build and run it with `stet build demo/main.stet -o tmp/demo && tmp/demo`.
 
 ## Calls
-A head, a tail or a root holds a `Value`, which is `:nil`, `:number(n)` or `:cell(cell)`. A number is an integer from -536,870,912 to 536,870,911, which covers an eight-digit display. A cell takes eight bytes, the collector's two bits included, and there can be up to 1,073,741,822 of them.
+A head, a tail or a root holds a `Value`, which is `:nil`, `:number(n)` or `:cell(cell)`. A number is an integer from -536,870,912 to 536,870,911, which covers an eight-digit display. One outside that range panics, so test a result with `Number.of(n)`. A cell takes eight bytes, the collector's two bits included, and there can be up to 1,073,741,822 of them.
 
 | Call | What it does |
 |-|-|
@@ -43,6 +43,8 @@ Using a cell that was collected panics, until it's handed out again: from then o
 
 ## Speed
 A collection takes time in proportion to the cells and the roots. On one core, with a list of five million cells among half as much garbage, it took about 40 ms, whether the list was nested, flat, shared or looped. With the cells shuffled, so that every step misses the cache, it took 1.2 s. To measure it yourself, run `stet build test/deep_lists.stet -o tmp/deep && tmp/deep 5000000`.
+
+Leave some cells to spare. If all but one are live, every `cons` has to collect, which is 40 ms a call at that size.
 
 ## What's proved
 A cell is *live* if a plain search with a stack reaches it from the roots, or during a `cons`, from its two values. That search is in search.stet. The live cells are proved to be just those that you can get to by `root`, `head` and `tail`. All of this holds for every Memory, however its lists share cells or loop:
