@@ -1,8 +1,7 @@
 # Notes
 
 ## Open questions
-- The spec doesn't say what a number is. Here it's a 30-bit integer, which fits in a link. A calculator that wants fractions has to keep the digits and the exponent in a cell's two links. Is that enough?
-- Should a name that a program kept for a collected cell always be refused? Here it's refused only while the cell is free. Once the cell is handed out again, which may be by the same `cons`, the old name silently means the new cell, so a program that forgets a root gets a wrong list and no error. A cell from another memory is mistaken in the same way. To tell them apart, each cell would need a count of its uses, which is more than the spec's couple of bits. The other way is to refuse every name from before the last collection, even a live cell's, so that programs have to read their cells from the roots again after each `cons`.
+None.
 
 ## Rules that must always hold
 1. After marking, every link is exactly as it was, even where lists share cells or loop back on themselves.
@@ -12,7 +11,16 @@
 5. A collection works with memory full: it uses two bits in each cell and a handful of variables, and no recursion.
 6. A collection's time grows linearly with the heap, and a list nested several million deep takes seconds at most.
 7. Between calls, no flag is set, no root or cell in use links to a free cell, and the free list has each free cell once.
+8. A copy has exactly the shape and the numbers of its original, sharing and loops included, and has no cell in common with anything that was live.
+9. After a size or a copy, even one that fails, the original and every live cell hold exactly what they did before.
+10. Size and copy have the collector's means and no more: two bits in each cell, a handful of variables, and no recursion. A cell still takes eight bytes.
+11. Apart from any collection, their time grows linearly with the size of the value, and not with the memory or the number of roots. A list nested several million deep takes seconds at most.
 
 ## Other rules
 - The number of roots is fixed when the memory is made, and a root's number that's out of range panics.
 - A memory may have no cells, or no roots.
+- Size counts each cell that a value leads to once. It never collects, and works with memory full.
+- A copy takes exactly as many cells as size counts, and they're the lowest free ones.
+- Copy collects only if too few cells are free, and then once, keeping the value as well as the roots. If too few are free even then, it fails with `OutOfCells` and has taken no cell.
+- The copy of nil or of a number is that same value, and never collects or fails.
+- Size and copy refuse a cell that isn't in use, and change no root.
