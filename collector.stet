@@ -32,13 +32,8 @@ spec fn is_next_free(cells: [Links], from: Int, word: u32) -> Bool {
     }
 }
 
-// Marks every unmarked cell that the root leads to, by the Deutsch-Schorr-Waite method. The root
-// may be any word.
-//
-// The route home is kept in the cells that are on it. `back` is the cell that the walk came from,
-// and the link that it took out of there now points to the cell before, and so on up to nil.
+// Marks every unmarked cell that the root leads to. The root may be any word.
 pub fn mark(edit cells: [Links], root: u32) {
-  // The walk would lose its way at a tail that was flagged beforehand, or if nil could be a link.
   proved require cells.size <= layout.max_cells, is_at_rest(cells)
   claim never allocates
   claim never panics
@@ -49,51 +44,89 @@ pub fn mark(edit cells: [Links], root: u32) {
   claim is_at_rest(cells) and same_links(cells, old cells)
 
   proof search.changes_no_link(cells, [root])
-  if not is_unmarked(cells, root) { return }
-  var current = root, back = nil
+  _ = walk(edit cells, root, marking: true)
+}
+
+// Counts the cells that the root leads to. A second walk takes the marks off again, since a sweep
+// would take time in proportion to the whole memory.
+pub fn count_reached(edit cells: [Links], root: u32) -> Size {
+  proved require cells.size <= layout.max_cells, search.has_no_flags(cells)
+  claim never panics
+  claim terminates
+  claim result == search.reached_count(old cells, root)
+  claim cells == old cells
+
+  proof unmarking_undoes_marking(cells, root)
+  count = walk(edit cells, root, marking: true)
+  _ = walk(edit cells, root, marking: false)
+  count
+}
+
+// Visits the cells that the root leads to, by the Deutsch-Schorr-Waite method, and counts them. It
+// either marks those that are unmarked or unmarks those that are marked, and stops at any other.
+//
+// The route home is kept in the cells that are on it. `back` is the cell that the walk came from,
+// and the link that it took out of there now points to the cell before, and so on up to nil.
+inline fn walk(edit cells: [Links], root: u32, marking: Bool) -> Size {
+  // The walk would lose its way at a tail that was flagged beforehand, or if nil could be a link.
+  proved require cells.size <= layout.max_cells, is_at_rest(cells)
+  claim never panics
+  claim terminates
+
+  spec start = as_seen(old cells, marking)
+  spec goal = searched(start, [root])
+  claim as_seen(cells, marking) == goal
+  claim result == unmarked_count(start) - unmarked_count(goal)
+
+  if not is_unvisited(cells, root, marking) { return 0 }
+  var current = root, back = nil, count: Size = 0
 
   // The proof runs the plain search beside the walk. These are its cells and the rest of its stack.
-  spec goal = searched(cells, [root])
-  spec var plain: [Links] = cells, tails: [u32] = []
+  spec var plain: [Links] = start, tails: [u32] = []
   loop {
-    invariant is_at_rest(plain) and is_new(cells, current)
+    invariant is_at_rest(plain) and is_new(as_seen(cells, marking), current)
     invariant searched(plain, [current] + tails) == goal
+    invariant count == unmarked_count(start) - unmarked_count(plain)
 
     // The walk's cells differ from the search's only in the links that are turned around.
-    invariant unwinds_to(plain, tails, cells, back, current)
+    invariant unwinds_to(plain, tails, as_seen(cells, marking), back, current)
     decreases unmarked_count(plain)
 
-    proof new_cells_agree(plain, tails, cells, back, current, current)
-    proof marking_keeps_route(plain, tails, cells, back, current, current)
-    spec cell = cells[current]
+    proof new_cells_agree(plain, tails, as_seen(cells, marking), back, current, current)
+    proof marking_keeps_route(plain, tails, as_seen(cells, marking), back, current, current)
+    spec cell = plain[current]
     spec plain = plain.with_item_at(current, with_mark(cell))
     prove searched(plain, [cell.head, cell.tail] + tails) == goal
 
-    // This cell is new. It's marked before its head is looked at, which may lead straight back.
-    head = cells[current].head
-    cells[current].head = head | flag
-    if is_unmarked(cells, head) {
-      cells[current].head = back | flag
+    // This cell is new. It's visited before its head is looked at, which may lead straight back.
+    count += 1
+    head = cells[current].head & ~flag
+    cells[current].head = visited(head, marking)
+    if is_unvisited(cells, head, marking) {
+      cells[current].head = visited(back, marking)
       (back, current) = (current, head)
       spec tails = [cell.tail] + tails
       continue
     }
 
-    proof new_cells_agree(plain, tails, cells, back, current, head)
+    proof new_cells_agree(plain, tails, as_seen(cells, marking), back, current, head)
 
     // The head is done, so try the tail, and go back up until there's a tail that's new.
     var tail = cells[current].tail
-    while not is_unmarked(cells, tail) {
-      invariant current < cells.size and is_marked(cells[current]) and tail == cells[current].tail
-      invariant unwinds_to(plain, tails, cells, back, current)  // This holds in all three loops.
+    while not is_unvisited(cells, tail, marking) {
+      invariant current < cells.size and tail == cells[current].tail
+      invariant is_marked(as_seen(cells, marking)[current])
+
+      // This holds in all three loops.
+      invariant unwinds_to(plain, tails, as_seen(cells, marking), back, current)
       invariant searched(plain, [tail] + tails) == goal
       decreases tails.size
 
-      proof new_cells_agree(plain, tails, cells, back, current, tail)
+      proof new_cells_agree(plain, tails, as_seen(cells, marking), back, current, tail)
 
       // A cell that was left by its tail is finished once that's put right.
       while back != nil and cells[back].tail >= flag {
-        invariant unwinds_to(plain, tails, cells, back, current)
+        invariant unwinds_to(plain, tails, as_seen(cells, marking), back, current)
         invariant searched(plain, tails) == goal
         decreases tails.size
 
@@ -103,11 +136,11 @@ pub fn mark(edit cells: [Links], root: u32) {
         spec tails = tails[1..]
       }
 
-      if back == nil { return }
+      if back == nil { return count }
 
       // This one was left by its head, so its tail is still to do.
       further_back = cells[back].head & ~flag
-      cells[back].head = current | flag
+      cells[back].head = visited(current, marking)
       (back, current) = (further_back, back)
       tail = cells[current].tail
       spec tails = tails[1..]
@@ -118,6 +151,15 @@ pub fn mark(edit cells: [Links], root: u32) {
     (back, current) = (current, tail)
     spec tails = [nil] + tails
   }
+}
+
+// A walk that unmarks is just one that marks, if each mark is read as its opposite.
+spec fn as_seen(cells: [Links], marking: Bool) -> [Links] {
+  cells.map(cell => if marking { cell } else { with_opposite_mark(cell) })
+}
+
+spec fn with_opposite_mark(cell: Links) -> Links {
+  if is_marked(cell) { Links { ..cell, head: cell.head - flag } } else { with_mark(cell) }
 }
 
 // Gathers the unmarked cells into a free list, and takes the marks off the others.
@@ -171,7 +213,14 @@ fn pick(mask: u32, if_ones: u32, if_zeros: u32) -> u32 {
 }
 
 // Whether a word is a link to a cell that hasn't been reached yet.
-fn is_unmarked(cells: [Links], word: u32) -> Bool { word < cells.size and cells[word].head < flag }
+fn is_unvisited(cells: [Links], word: u32, marking: Bool) -> Bool {
+  word < cells.size and (cells[word].head < flag) == marking
+}
+
+// What the head of a visited cell holds, given the word without its flag.
+fn visited(word: u32, marking: Bool) -> u32 {
+  if marking { word | flag } else { word }
+}
 
 // No tail is turned around.
 pub spec fn is_at_rest(cells: [Links]) -> Bool {

@@ -26,6 +26,14 @@ fn check_marking(before: [Links], roots: [u32]) {
   expect cells == expected
 }
 
+// Counting has to change no bit at all.
+fn check_counting(before: [Links], root: u32) {
+  var cells = copy before
+  expect count_reached(edit cells, root)
+    == reachable(before, [root]).count(is_reached => is_reached)
+  expect cells == before
+}
+
 test "marking, worked by hand" {
   // Cells 0 and 2 share cell 3, which loops back to 0. Nothing links to cell 1.
   seven = number_word(7)
@@ -90,6 +98,18 @@ fn random_heap(seed: u64, size: Int) -> (List<Links>, List<u32>) {
 test "a random heap is marked rightly" (seed: u64, size: u8) {
   (cells, roots) = random_heap(seed, 4 * Int(size))
   check_marking(cells, roots)
+}
+
+test "every heap of up to four cells is counted rightly" {
+  set_time_limit(120s)
+  for size in 1..=4 {
+    for code in 0..(size + 1).pow(2 * size) { check_counting(numbered_heap(size, code), 0) }
+  }
+}
+
+test "a random heap is counted rightly" (seed: u64, size: u8) {
+  (cells, roots) = random_heap(seed, 4 * Int(size))
+  for root in roots { check_counting(cells, root) }
 }
 
 test "sweeping, worked by hand" {

@@ -27,6 +27,14 @@ pub spec fn is_new(cells: [Links], word: u32) -> Bool {
 
 pub spec fn unmarked_count(cells: [Links]) -> Int { cells.count(cell => not is_marked(cell)) }
 
+pub spec fn reached_count(cells: [Links], root: u32) -> Int {
+  searched(cells, [root]).count(cell => is_marked(cell))
+}
+
+pub spec fn has_no_flags(cells: [Links]) -> Bool {
+  every cell in cells { cell.head < flag and cell.tail < flag }
+}
+
 // Each cell is bit for bit as it was, except that it may have gained a mark.
 pub spec fn only_marks_added(before: [Links], after: [Links]) -> Bool {
   after.size == before.size
@@ -122,6 +130,35 @@ pub proof fn stays_inside(cells: [Links], stack: [u32], group: [Bool]) {
       )
     } else {
       stays_inside(cells, stack[1..], group)
+    }
+  }
+}
+
+// A search goes the same way whatever is in the cells that it doesn't reach.
+pub proof fn ignores_the_rest(cells: [Links], other: [Links], stack: [u32]) {
+  spec after = searched(cells, stack)
+
+  require other.size == cells.size
+  require every i in 0..cells.size {
+    if is_marked(after[i]) { other[i] == cells[i] }
+  }
+
+  decreases (unmarked_count(cells), stack.size)
+
+  claim every i in 0..cells.size {
+    searched(other, stack)[i] == if is_marked(after[i]) { after[i] } else { other[i] }
+  }
+
+  changes_no_link(cells, stack)
+  if stack.first() is some(word) {
+    if is_new(cells, word) {
+      cell = cells[word]
+      marked = cells.with_item_at(word, with_mark(cell))
+      next = [cell.head, cell.tail] + stack[1..]
+      changes_no_link(marked, next)
+      ignores_the_rest(marked, other.with_item_at(word, with_mark(cell)), next)
+    } else {
+      ignores_the_rest(cells, other, stack[1..])
     }
   }
 }

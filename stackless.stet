@@ -86,6 +86,15 @@ pub spec fn Memory.dead_count(self, also: [Value]) -> Int {
   search.unmarked_count(@searched_cells(also))
 }
 
+// Whether the same search reaches the cell from this one value, and how many cells it reaches.
+pub spec fn Memory.leads_to(self, value: Value, cell: Cell) -> Bool {
+  cell.index < @cells.size and is_marked(searched(@cells, [to_word(value)])[cell.index])
+}
+
+pub spec fn Memory.reached_count(self, value: Value) -> Int {
+  search.reached_count(@cells, to_word(value))
+}
+
 spec fn Memory.searched_cells(self, also: [Value]) -> [Links] {
   searched(@cells, also.map(value => to_word(value)) + @roots)
 }
@@ -220,6 +229,19 @@ fn Memory.collect_keeping(edit self, head: Value, tail: Value) {
   prove @cells == searched(old @cells, kept + @roots)
   proof marks_are_sound(old @cells, kept + @roots)
   @free = collector.sweep(edit @cells)
+}
+
+// Counts the different cells that the value leads to, its own included. It never collects. It edits
+// the memory only to borrow the collector's bits, and leaves everything as it was.
+pub fn Memory.size(edit self, value: Value) -> Size {
+  require @can_store(value)
+  claim never allocates
+  claim never panics
+  claim terminates
+  claim result == (old self).reached_count(value)
+  claim identical(self, old self)
+
+  collector.count_reached(edit @cells, to_word(value))
 }
 
 pub fn Memory.head(self, cell: Cell) -> Value {

@@ -97,6 +97,20 @@ test "the cons that collects an unrooted part may hand it out again, under the s
   expect left == right and memory.is_in_use(left) and memory.head(left) == :number(2)
 }
 
+test "size counts a shared or looped cell once, and changes nothing in a full memory" {
+  var memory = Memory(4, 0)
+  looped = memory.cons(:number(1), :nil)
+  _ = memory.cons(:cell(looped), :nil)
+  shared_twice = memory.cons(:cell(looped), :cell(looped))
+  top = memory.cons(:cell(shared_twice), :cell(looped))
+  memory.set_tail(looped, :cell(looped))
+
+  before = copy memory
+  expect memory.size(:cell(top)) == 3 and memory.size(:cell(looped)) == 1
+  expect memory.size(each(Value.nil, :number(0), :number(min_number))) == 0
+  expect memory == before
+}
+
 type Use =
   | cons_head
   | cons_tail
@@ -107,6 +121,7 @@ type Use =
   | read_tail
   | write_head
   | write_tail
+  | size
 
 fn use_cell(take memory: Memory, live: Cell, other: Cell, how: Use) {
   match how {
@@ -119,6 +134,7 @@ fn use_cell(take memory: Memory, live: Cell, other: Cell, how: Use) {
     :read_tail => _ = memory.tail(other)
     :write_head => memory.set_head(other, :nil)
     :write_tail => memory.set_tail(other, :nil)
+    :size => _ = memory.size(:cell(other))
   }
 }
 
@@ -153,12 +169,18 @@ fn indexes(values: [Value]) -> List<Int> {
   values.filter_map(value => if value is :cell(cell) { some(Int(cell.index)) } else { none })
 }
 
-fn Model.collect(edit self, also_kept: [Value]) {
+fn Model.reachable(self, values: [Value]) -> List<Bool> {
   var links = List.filled(@size, List<Int>())
   for cell, (head, tail) in @cells { links[cell.index] = indexes([head, tail]) }
-  is_live = plain.reachable(links, indexes(@roots) + indexes(also_kept))
+  plain.reachable(links, indexes(values))
+}
+
+fn Model.collect(edit self, also_kept: [Value]) {
+  is_live = @reachable(@roots + also_kept)
   @cells.retain((cell, _) => is_live[cell.index])
 }
+
+fn Model.size_of(self, value: Value) -> Int { @reachable([value]).count(is_reached => is_reached) }
 
 fn Model.any_cell(self, edit rng: random.Rng) -> Cell? { rng.choice(@cells.keys()) }
 
@@ -190,7 +212,7 @@ fn reserve_in_both(edit memory: Memory, edit model: Model, count: Size) {
 
 fn step_in_both(edit memory: Memory, edit model: Model, edit rng: random.Rng) {
   value = model.any_value(edit rng)
-  match rng.below(16) {
+  match rng.below(17) {
     0 => {
       memory.collect()
       model.collect([])
@@ -209,6 +231,7 @@ fn step_in_both(edit memory: Memory, edit model: Model, edit rng: random.Rng) {
       model.cells[cell].1 = value
     }
     7 => reserve_in_both(edit memory, edit model, rng.below(6))
+    8 => expect memory.size(value) == model.size_of(value)
     else => cons_in_both(edit memory, edit model, value, model.any_value(edit rng))
   }
 }
