@@ -5,6 +5,7 @@ pub module
 part live, proofs/collection
 
 import ./collector { FreeList, is_free }
+import ./copier
 import ./layout { Links, flag, nil, vacant }
 import ./search { is_marked, searched }
 
@@ -242,6 +243,19 @@ pub fn Memory.size(edit self, value: Value) -> Size {
   claim identical(self, old self)
 
   collector.count_reached(edit @cells, to_word(value))
+}
+
+// Makes a value of the same shape, with one new cell for each that `size` counts. They're the
+// lowest free cells. If too few are free it collects first, and that collection keeps the value as
+// well as the roots.
+pub fn Memory.copy(edit self, value: Value) -> Value fails OutOfCells {
+  require @can_store(value)
+  claim never allocates
+
+  size = @size(value)
+  if @free.size < size { @collect_keeping(value, :nil) }
+  if @free.size < size { fail OutOfCells {} }
+  to_value(copier.duplicate(edit @cells, edit @free, to_word(value)))
 }
 
 pub fn Memory.head(self, cell: Cell) -> Value {

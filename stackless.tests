@@ -111,6 +111,166 @@ test "size counts a shared or looped cell once, and changes nothing in a full me
   expect memory == before
 }
 
+// Makes the list from its end, so its first cell is the highest.
+fn Memory.list_of(edit self, numbers: [Number]) -> Value {
+  var list = Value.nil
+  for _, number in reverse numbers { list = :cell(@cons(:number(number), list)) }
+  list
+}
+
+fn Memory.numbers(self, list: Value) -> List<Int> {
+  @spine(list).map(cell => {
+    :number(number) = @head(cell) else panic("the list holds only numbers")
+    Int(number)
+  })
+}
+
+// The cells along a list's tails.
+fn Memory.spine(self, list: Value) -> List<Cell> {
+  var cells = List<Cell>(), rest = list
+  while rest is :cell(cell) {
+    cells.push(cell)
+    rest = @tail(cell)
+  }
+
+  expect rest == :nil
+  cells
+}
+
+fn Memory.places(self, list: Value) -> List<Int> {
+  @spine(list).map(cell => Int(cell.index)).sorted()
+}
+
+fn Memory.contents(self, cell: Cell) -> (Value, Value) { (@head(cell), @tail(cell)) }
+
+fn cell_of(value: Value) -> Cell {
+  :cell(cell) = value else panic("the value is a cell")
+  cell
+}
+
+test "editing a copy leaves the original alone, and the copy is garbage until it's rooted" {
+  var memory = Memory(10, 1)
+  list = memory.list_of([1, 2, 3])
+  memory.set_root(0, list)
+  expect memory.size(list) == 3
+
+  twin = memory.copy(list)
+  expect memory.numbers(twin) == [1, 2, 3] and memory.places(twin) == [3, 4, 5]
+  expect memory.free_count() == 4
+
+  memory.set_head(cell_of(twin), :number(9))
+  expect memory.numbers(memory.root(0)) == [1, 2, 3]
+  memory.collect()
+  expect memory.free_count() == 7
+}
+
+// Each of its 30 cells has the one before as both its head and its tail.
+fn Memory.doubled_list(edit self) -> Value {
+  var value = Value.nil
+  for _ in 0..30 { value = :cell(@cons(value, value)) }
+  value
+}
+
+test "a copy keeps its sharing, and needs no cell to spare" {
+  var memory = Memory(60, 1)
+  original = memory.doubled_list()
+  expect memory.size(original) == 30
+
+  twin = memory.copy(original)
+  expect memory.size(twin) == 30 and memory.free_count() == 0
+  expect memory.places(twin) == List.filled_by(30, i => 30 + i)
+  for cell in memory.spine(twin) { expect memory.head(cell) == memory.tail(cell) }
+}
+
+test "a copy that's one cell short fails, and takes none" {
+  var memory = Memory(59, 1)
+  original = memory.doubled_list()
+  expect memory.copy(original) fails OutOfCells {}
+  expect memory.free_count() == 29 and memory.size(original) == 30
+}
+
+test "a copy keeps its loops, and nil and numbers are copied without collecting" {
+  var memory = Memory(6, 1)
+  a = memory.cons(:number(1), :nil)
+  c = memory.cons(:nil, :cell(a))
+  b = memory.cons(:cell(a), :cell(c))
+  memory.set_tail(a, :cell(b))
+  memory.set_head(c, :cell(c))
+  expect memory.size(:cell(each(a, b, c))) == 3
+
+  b2 = cell_of(memory.copy(:cell(b)))
+  (a2, c2) = (cell_of(memory.head(b2)), cell_of(memory.tail(b2)))
+  expect [a2.index, b2.index, c2.index].sorted() == [3, 4, 5]
+  expect memory.contents(a2) == (:number(1), :cell(b2))
+  expect memory.contents(c2) == (:cell(c2), :cell(a2))
+  expect memory.free_count() == 0
+
+  expect memory.size(:cell(a)) == 3 and memory.size(:nil) == 0 and memory.size(:number(7)) == 0
+  expect memory.copy(:nil) == :nil and memory.copy(:number(7)) == :number(7)
+  expect memory.free_count() == 0
+}
+
+test "nil and numbers are measured and copied even in a memory of no cells" {
+  var memory = Memory(0, 0)
+  value = each(Value.nil, :number(0), :number(min_number), :number(max_number))
+  expect memory.size(value) == 0 and memory.copy(value) == value
+}
+
+// Cells 0, 1 and 6 are garbage, the root holds cell 2, and only cell 7 is free. The list that's
+// returned is in cells 3 to 5, and no root leads to it.
+fn crowded_memory() -> (Memory, Value) {
+  var memory = Memory(8, 1)
+  for _ in 0..2 { _ = memory.list_of([0]) }
+  memory.set_root(0, memory.list_of([7]))
+  list = memory.list_of([1, 2, 3])
+  _ = memory.list_of([0])
+  (memory, list)
+}
+
+test "the collection in copy keeps its value, though no root leads to it" {
+  var (memory, list) = crowded_memory()
+  twin = memory.copy(list)
+  expect memory.places(twin) == [0, 1, 6] and memory.free_count() == 1
+  expect memory.numbers(twin) == [1, 2, 3] and memory.numbers(list) == [1, 2, 3]
+  expect memory.numbers(memory.root(0)) == [7]
+}
+
+test "a copy that fails has collected, and has changed no live cell" {
+  var (memory, list) = crowded_memory()
+  memory.set_head(Cell { index: 2 }, :cell(Cell { index: 0 }))
+  memory.set_tail(Cell { index: 2 }, :cell(Cell { index: 1 }))
+  before = copy memory
+  expect memory.copy(list) fails OutOfCells {}
+
+  for index in 0..6 {
+    cell = Cell { index: u32(index) }
+    expect memory.contents(cell) == before.contents(cell)
+  }
+
+  expect not memory.is_in_use(Cell { index: 6 }) and not memory.is_in_use(Cell { index: 7 })
+  expect memory.free_count() == 2 and memory.cons(:nil, :nil).index == 6
+}
+
+test "reserved cells can go to any mix of copies and single cells" {
+  sim.allow_panics(2)
+  var memory = Memory(8, 1)
+  five = memory.list_of([5])
+  list = memory.list_of([1, 2])
+  memory.reserve(5)
+  first = memory.copy(list)
+  second = memory.copy(list)
+  both = memory.cons(first, second)
+  expect memory.size(:cell(both)) == 5 and memory.free_count() == 0 and memory.numbers(five) == [5]
+
+  memory.collect()
+  expect memory.free_count() == 8
+  for how in [Use.size, Use.copy_cell] {
+    expect tasks.isolated(() => use_cell(memory, both, cell_of(five), how)) fails tasks.StopReport(
+      _
+    )
+  }
+}
+
 type Use =
   | cons_head
   | cons_tail
@@ -122,6 +282,7 @@ type Use =
   | write_head
   | write_tail
   | size
+  | copy_cell
 
 fn use_cell(take memory: Memory, live: Cell, other: Cell, how: Use) {
   match how {
@@ -135,6 +296,7 @@ fn use_cell(take memory: Memory, live: Cell, other: Cell, how: Use) {
     :write_head => memory.set_head(other, :nil)
     :write_tail => memory.set_tail(other, :nil)
     :size => _ = memory.size(:cell(other))
+    :copy_cell => _ = memory.copy(:cell(other))
   }
 }
 
