@@ -372,9 +372,55 @@ fn reserve_in_both(edit memory: Memory, edit model: Model, count: Size) {
   }
 }
 
+// Reads the original in the model and the copy in the memory side by side, with a stack, and
+// returns each original cell's twin. They have to agree at every link, however a cell is reached.
+fn matched_twins(memory: Memory, model: Model, original: Value, twin: Value) -> Map<Cell, Cell> {
+  var twins = Map<Cell, Cell>(), stack: List<(Value, Value)> = [(original, twin)]
+  while stack.pop() is some((from, to)) {
+    if from is not :cell(_) {
+      expect to == from
+    } else if twins.get(cell_of(from)) is some(known) {
+      expect to == :cell(known)
+    } else {
+      twins[cell_of(from)] = cell_of(to)
+      (head, tail) = model.cells[cell_of(from)]
+      stack.push((head, memory.head(cell_of(to))))
+      stack.push((tail, memory.tail(cell_of(to))))
+    }
+  }
+
+  twins
+}
+
+fn copy_in_both(edit memory: Memory, edit model: Model, value: Value) {
+  size = model.size_of(value)
+  if model.cells.size + size > model.size { model.collect([value]) }
+  if model.cells.size + size > model.size {
+    expect memory.copy(value) fails OutOfCells {}
+    return
+  }
+
+  twin = memory.copy(value)
+  new_cells = matched_twins(memory, model, value, twin).values().sorted_by(cell => cell.index)
+  all_cells = List.filled_by(model.size, index => Cell { index: u32(index) })
+  expect new_cells == all_cells.filter(cell => not model.cells.has(cell)).first_items(size)
+  for cell in new_cells { model.cells[cell] = memory.contents(cell) }
+}
+
+fn expect_agreement(memory: Memory, model: Model) {
+  expect memory.free_count() == model.size - model.cells.size
+  for slot, value in model.roots { expect memory.root(slot) == value }
+  for index in 0..model.size {
+    cell = Cell { index: u32(index) }
+    expect memory.is_in_use(cell) == model.cells.has(cell)
+  }
+
+  for cell, contents in model.cells { expect memory.contents(cell) == contents }
+}
+
 fn step_in_both(edit memory: Memory, edit model: Model, edit rng: random.Rng) {
   value = model.any_value(edit rng)
-  match rng.below(17) {
+  match rng.below(19) {
     0 => {
       memory.collect()
       model.collect([])
@@ -394,6 +440,7 @@ fn step_in_both(edit memory: Memory, edit model: Model, edit rng: random.Rng) {
     }
     7 => reserve_in_both(edit memory, edit model, rng.below(6))
     8 => expect memory.size(value) == model.size_of(value)
+    9..=10 => copy_in_both(edit memory, edit model, value)
     else => cons_in_both(edit memory, edit model, value, model.any_value(edit rng))
   }
 }
@@ -405,16 +452,54 @@ test "a memory agrees with a plain model after every step" (seed: u64, size: Sma
   var model = Model { size, cells: Map(), roots: [:nil, :nil, :nil] }
   for _ in 0..200 {
     step_in_both(edit memory, edit model, edit rng)
-
-    expect memory.free_count() == size - model.cells.size
-    for slot, value in model.roots { expect memory.root(slot) == value }
-    for index in 0..size {
-      cell = Cell { index: u32(index) }
-      expect memory.is_in_use(cell) == model.cells.has(cell)
-    }
-
-    for cell, contents in model.cells { expect (memory.head(cell), memory.tail(cell)) == contents }
+    expect_agreement(memory, model)
   }
+}
+
+// The cell at a position of a heap. They're spread out, so that no two free cells are neighbors.
+fn spread_cell(position: Int) -> Cell { Cell { index: u32(2 * position + 1) } }
+
+// Copies from the first of some cells, given their heads and tails. The rest of the memory is
+// garbage.
+fn check_copying(heap: [(Value, Value)]) {
+  size = 2 * heap.size
+  var memory = Memory(size, 1), model = Model { size, cells: Map(), roots: [:nil] }
+  for _ in 0..size { cons_in_both(edit memory, edit model, :nil, :nil) }
+  for position, (head, tail) in heap {
+    memory.set_head(spread_cell(position), head)
+    memory.set_tail(spread_cell(position), tail)
+    model.cells[spread_cell(position)] = (head, tail)
+  }
+
+  copy_in_both(edit memory, edit model, :cell(spread_cell(0)))
+  expect_agreement(memory, model)
+}
+
+// Each word links to the position that `target` picks for it, or past the last, holds its own
+// number.
+fn heap_of(size: Int, target: fn(Int) -> Int) -> List<(Value, Value)> {
+  words = List.filled_by(2 * size, place => {
+    position = target(place)
+    if position < size { Value.cell(spread_cell(position)) } else { Value.number(place) }
+  })
+
+  List.filled_by(size, i => (words[2 * i], words[2 * i + 1]))
+}
+
+test "every heap of up to four cells is copied rightly" {
+  set_time_limit(120s)
+  for size in 1..=4 {
+    for code in 0..(size + 1).pow(2 * size) {
+      check_copying(heap_of(size, place => code / (size + 1).pow(place) % (size + 1)))
+    }
+  }
+}
+
+test "a random heap is copied rightly" (seed: u64, size: u8) {
+  var rng = random.new(seed)
+  cell_count = 4 * Int(size) + 1
+  choices = cell_count + rng.below(cell_count)
+  check_copying(heap_of(cell_count, _ => rng.below(choices)))
 }
 
 // `never allocates` would let a Memory set a marking stack aside when it's made, but this wouldn't.
@@ -428,4 +513,16 @@ test "a memory needs eight bytes a cell and no more, even to collect a list that
   })
 
   expect free_count == 0
+}
+
+test "eight bytes a cell is also enough to measure and copy a list that fills half the memory" {
+  size = 1_000_000
+  counts = tasks.isolated(limits: tasks.Limits { memory: 8 * size + (64 << 10) }, () => {
+    var memory = Memory(size, 0), list = Value.nil
+    for _ in 0..size / 2 { list = :cell(memory.cons(list, :nil)) }
+    twin = memory.copy(list)
+    (memory.size(twin), memory.free_count())
+  })
+
+  expect counts == (size / 2, 0)
 }
