@@ -1,5 +1,6 @@
-// Times a collection of each awkward shape of list, and checks every link afterward. A list has
-// half a million cells and then five million, unless an argument gives another number.
+// Times a collection, a size and a copy of each awkward shape of list, and checks every link
+// afterward. A list has half a million cells and then five million, unless an argument gives
+// another number.
 import random
 import stackless { Cell, Memory, Value }
 
@@ -64,10 +65,13 @@ type Harm =
   | wrong_cells_freed(Shape)
   | slow_collection(Shape)
   | slow_allocation(Shape)
+  | wrong_size(Shape)
+  | wrong_copy(Shape)
+  | slow_size(Shape)
+  | slow_copy(Shape)
 
-// Fills a memory with a list of `size` cells and half as much garbage. Returns those cells too.
-fn build(shape: Shape, size: Int) -> (Memory, List<Cell>) {
-  garbage_size = size / 2
+// Fills a memory with a list of `size` cells, mixed with garbage. Returns the list's cells too.
+fn build(shape: Shape, size: Int, garbage_size: Int) -> (Memory, List<Cell>) {
   var memory = Memory(size + garbage_size, root_count), cells = List<Cell>(), rng = random.new(1)
   var is_kept = List.filled_by(size + garbage_size, index => index < size)
   rng.shuffle(edit is_kept)
@@ -107,12 +111,62 @@ fn measure(edit memory: Memory, shape: Shape, rooting: Rooting, cells: [Cell]) {
     if Clock.monotonic() - collected > time_limit(size) { fail Harm.slow_allocation(shape) }
   }
 
+  if not has_shape(memory, shape, cells) { fail Harm.changed_link(shape) }
+}
+
+fn has_shape(memory: Memory, shape: Shape, cells: [Cell]) -> Bool {
   for position, cell in cells {
-    links = plan(shape, position, size)
+    links = plan(shape, position, cells.size)
     is_intact = memory.head(cell) == planned_value(links.head, position, cells)
       and memory.tail(cell) == planned_value(links.tail, position, cells)
-    if not is_intact { fail Harm.changed_link(shape) }
+    if not is_intact { return false }
   }
+
+  true
+}
+
+// Times a size in a full memory, and then a copy that takes every cell that the garbage had.
+fn measure_copy(shape: Shape, size: Int) {
+  var (memory, cells) = build(shape, size, garbage_size: size)
+  original = Value.cell(cells[0])
+  memory.set_root(0, original)
+  size_start = Clock.monotonic()
+  if memory.size(original) != size { fail Harm.wrong_size(shape) }
+  size_time = Clock.monotonic() - size_start
+
+  memory.collect()
+  copy_start = Clock.monotonic()
+  twin = memory.copy(original)
+  copy_time = Clock.monotonic() - copy_start
+
+  Console.print("{size} {shape.name}, size: {size_time.ms()} ms, copy: {copy_time.ms()} ms")
+
+  // A copy takes four walks to a collection's one, which tells when each step misses the cache.
+  limit = time_limit(size) * if shape is :scattered { 3 } else { 1 }
+  if size_time > limit { fail Harm.slow_size(shape) }
+  if copy_time > limit { fail Harm.slow_copy(shape) }
+  if not has_shape(memory, shape, cells) { fail Harm.changed_link(shape) }
+
+  twins = cells_by_position(memory, shape, size, twin) else fail Harm.wrong_copy(shape)
+  if not has_shape(memory, shape, twins) or memory.free_count() != 0 { fail Harm.wrong_copy(shape) }
+
+  // If the two had a cell in common, the original would keep it.
+  memory.collect()
+  if twins.any(cell => memory.is_in_use(cell)) { fail Harm.wrong_copy(shape) }
+}
+
+// Finds a list's cells from its first. In every shape, each is linked to from an earlier position.
+fn cells_by_position(memory: Memory, shape: Shape, size: Int, list: Value) -> List<Cell>? {
+  var values = List.filled(size, list), cells = List<Cell>()
+  for position in 0..size {
+    :cell(cell) = values[position] else return none
+    cells.push(cell)
+    links = plan(shape, position, size)
+    if links.head is some(target) { values[target] = memory.head(cell) }
+    if links.tail is some(target) { values[target] = memory.tail(cell) }
+  }
+
+  cells
 }
 
 fn main() -> u8 {
@@ -125,9 +179,11 @@ fn main() -> u8 {
   for size in sizes {
     if not 1 <= size <= stackless.max_number { return usage() }
     for shape in Shape.all {
-      var (memory, cells) = build(shape, size)
+      var (memory, cells) = build(shape, size, garbage_size: size / 2)
       for rooting in Rooting.all { measure(edit memory, shape, rooting, cells) }
     }
+
+    for shape in Shape.all { measure_copy(shape, size) }
   }
 
   0
