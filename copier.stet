@@ -10,8 +10,11 @@
 // A second walk retraces the first one's steps, last to first. It pairs each link with the link to
 // its twin, and moves a cell back in at the step that had found it. No earlier step met that cell,
 // so nothing will ask for its twin again.
-import ./collector { FreeList }
+part proofs/tour
+
+import ./collector { FreeList, is_free }
 import ./layout { Links, flag, nil }
+import ./search { reaches }
 
 // A walk is at each cell three times: before its head, between the two, and after its tail.
 type Stage = before_head | before_tail | after_tail
@@ -19,41 +22,92 @@ type Stage = before_head | before_tail | after_tail
 // Copies all that the root leads to into the first cells of the free list, and returns the root's
 // twin. There have to be enough of them.
 pub fn duplicate(edit cells: [Links], edit free: FreeList, root: u32) -> u32 {
+  proved require has_room(cells, free, root)
+
   if root >= cells.size { return root }
-  move_out(edit cells, edit free, root)
+  _ = move_out(edit cells, edit free, root)
   move_back(edit cells, root)
 }
 
+// The value's cells are in use, and as many again are free.
+pub spec fn has_room(cells: [Links], free: FreeList, root: u32) -> Bool {
+  cells.size <= layout.max_cells
+    and search.has_no_flags(cells)
+    and free.matches(cells)
+    and search.reached_count(cells, root) <= free.size
+    and every i in 0..cells.size { not (reaches(cells, root, i) and is_free(cells[i])) }
+}
+
 // The first walk, which goes by heads before tails.
-fn move_out(edit cells: [Links], edit free: FreeList, root: u32) {
+fn move_out(edit cells: [Links], edit free: FreeList, root: u32) -> ProofOnly<Tour> {
+  proved require root < cells.size, has_room(cells, free, root)
+  claim never panics
+  claim terminates
+  claim result.follows(old cells, root) and result.ends_at(root, :after_tail)
+  claim result.pairs(old cells, free.first) and result.is_moved_out(old cells, cells)
+  claim result.is_within_reach(old cells, root)
+  claim free.matches(cells) and free.size == old free.size - result.found_count()
+
+  spec before = cells
+  proof search.misses_nothing(before, [root])
+  proof room_is_left(empty_tour(before), before, root, root)
+  spec var tour = empty_tour(before).finding(root, free.first, nil)
   var current = root, stage = Stage.before_head
   move_to_twin(edit cells, edit free, root, way_back: nil)
   loop {
+    invariant tour.follows(before, root) and tour.ends_at(current, stage)
+    invariant tour.pairs(before, free.first) and tour.is_moved_out(before, cells)
+    invariant tour.is_within_reach(before, root)
+    invariant free.matches(cells) and free.size == old free.size - tour.found_count()
+    decreases (free.size, tour.visits[current].before_head, 2 - Int(stage))
+
     Links { head, tail } = cells[twin_of(cells, current)]
+    prove head == before[current].head and tail == before[current].tail
     match stage {
       :before_head => if is_unmoved(cells, head) {
+        proof room_is_left(tour, before, root, head)
+        proof finding_follows(tour, before, root, head, free.first, current)
+        spec tour = tour.finding(head, free.first, current)
         move_to_twin(edit cells, edit free, head, way_back: current)
         current = head
       } else {
         stage = :before_tail
+        proof passing_follows(tour, before, root, current, stage)
+        spec tour = tour.reaching(current, stage)
       }
       :before_tail => if is_unmoved(cells, tail) {
+        proof room_is_left(tour, before, root, tail)
+        proof finding_follows(tour, before, root, tail, free.first, current + flag)
+        spec tour = tour.finding(tail, free.first, current + flag)
         move_to_twin(edit cells, edit free, tail, way_back: current + flag)
         (current, stage) = (tail, :before_head)
       } else {
         stage = :after_tail
+        proof passing_follows(tour, before, root, current, stage)
+        spec tour = tour.reaching(current, stage)
       }
       :after_tail => {
         way_back = cells[current].tail
-        if way_back == nil { return }
-        (current, stage) =
-          (way_back % flag, if way_back < flag { :before_tail } else { :after_tail })
+        if way_back == nil { return proof_only(tour) }
+        proof returning_follows(tour, before, root, current)
+        current = way_back % flag
+        stage = if way_back < flag { :before_tail } else { :after_tail }
+        spec tour = tour.reaching(current, stage)
       }
     }
   }
 }
 
 fn move_to_twin(edit cells: [Links], edit free: FreeList, cell: u32, way_back: u32) {
+  proved require cells.size <= layout.max_cells, free.matches(cells), free.size > 0
+  proved require cell < cells.size, not is_free(cells[cell])
+  claim never panics
+  claim free.matches(cells) and free.size == old free.size - 1 and free.first > old free.first
+  claim cells
+    == (old cells)
+      .with_item_at(old free.first, (old cells)[cell])
+      .with_item_at(cell, Links { head: old free.first + flag, tail: way_back })
+
   twin = free.first
   free = FreeList { first: cells[twin].tail, size: free.size - 1 }
   cells[twin] = cells[cell]

@@ -27,6 +27,11 @@ pub spec fn is_new(cells: [Links], word: u32) -> Bool {
 
 pub spec fn unmarked_count(cells: [Links]) -> Int { cells.count(cell => not is_marked(cell)) }
 
+// Whether a search from this one root reaches a cell, and how many cells it reaches.
+pub spec fn reaches(cells: [Links], root: u32, cell: Int) -> Bool {
+  0 <= cell < cells.size and is_marked(searched(cells, [root])[cell])
+}
+
 pub spec fn reached_count(cells: [Links], root: u32) -> Int {
   searched(cells, [root]).count(cell => is_marked(cell))
 }

@@ -89,7 +89,7 @@ pub spec fn Memory.dead_count(self, also: [Value]) -> Int {
 
 // Whether the same search reaches the cell from this one value, and how many cells it reaches.
 pub spec fn Memory.leads_to(self, value: Value, cell: Cell) -> Bool {
-  cell.index < @cells.size and is_marked(searched(@cells, [to_word(value)])[cell.index])
+  search.reaches(@cells, to_word(value), cell.index)
 }
 
 pub spec fn Memory.reached_count(self, value: Value) -> Int {
