@@ -10,7 +10,7 @@
 // A second walk retraces the first one's steps, last to first. It pairs each link with the link to
 // its twin, and moves a cell back in at the step that had found it. No earlier step met that cell,
 // so nothing will ask for its twin again.
-part proofs/tour
+part proofs/tour, proofs/retracing
 
 import ./collector { FreeList, is_free }
 import ./layout { Links, flag, nil }
@@ -19,14 +19,68 @@ import ./search { reaches }
 // A walk is at each cell three times: before its head, between the two, and after its tail.
 type Stage = before_head | before_tail | after_tail
 
-// Copies all that the root leads to into the first cells of the free list, and returns the root's
-// twin. There have to be enough of them.
-pub fn duplicate(edit cells: [Links], edit free: FreeList, root: u32) -> u32 {
-  proved require has_room(cells, free, root)
+// Pairs each original cell with its twin, and each twin with its original, by their indexes.
+pub spec data Pairing { partners: List<u32> }
 
-  if root >= cells.size { return root }
-  _ = move_out(edit cells, edit free, root)
-  move_back(edit cells, root)
+// Copies a cell and all that it leads to into the first cells of the free list, and returns its
+// twin.
+pub fn duplicate(edit cells: [Links], edit free: FreeList, root: u32) -> u32 {
+  proved require root < cells.size, has_room(cells, free, root)
+  claim never panics
+  claim terminates
+  claim any pairing: Pairing {
+    pairing.duplicates(old cells, cells, root, free.first) and result == pairing.twin_word(root)
+  }
+
+  claim free.matches(cells) and free.size == old free.size - search.reached_count(old cells, root)
+
+  tour = move_out(edit cells, edit free, root)
+  proof finds_all_within_reach(tour, old cells, root)
+  spec moved = cells
+  twin = move_back(edit cells, root, tour, proof_only(old cells))
+  prove every i in 0..cells.size { is_free(cells[i]) == is_free(moved[i]) }
+  prove every i in 0..cells.size {
+    if is_free(cells[i]) { cells[i] == moved[i] }
+  }
+
+  prove tour.pairing().duplicates(old cells, cells, root, free.first)
+  twin
+}
+
+// The cells that the root leads to are paired with the free cells below `first_free`. Each of those
+// now holds a copy of its partner, and every other cell is bit for bit as it was.
+pub spec fn Pairing.duplicates(
+  self,
+  before: [Links],
+  after: [Links],
+  root: u32,
+  first_free: u32,
+) -> Bool {
+  after.size == before.size and @partners.size == before.size and every i in 0..before.size {
+    partner = @partners[i]
+    if reaches(before, root, i) {
+      after[i] == before[i]
+        and partner < before.size
+        and partner < first_free
+        and is_free(before[partner])
+        and @partners[partner] == i
+    } else if is_free(before[i]) and i < first_free {
+      reaches(before, root, partner)
+        and @partners[partner] == i
+        and after[i] == @twin_links(before[partner])
+    } else {
+      after[i] == before[i]
+    }
+  }
+}
+
+// What the twin of a cell has to hold.
+pub spec fn Pairing.twin_links(self, cell: Links) -> Links {
+  Links { head: @twin_word(cell.head), tail: @twin_word(cell.tail) }
+}
+
+pub spec fn Pairing.twin_word(self, word: u32) -> u32 {
+  if word < @partners.size { @partners[word] } else { word }
 }
 
 // The value's cells are in use, and as many again are free.
@@ -115,13 +169,35 @@ fn move_to_twin(edit cells: [Links], edit free: FreeList, cell: u32, way_back: u
 }
 
 // The second walk, which goes through the stages backward. It returns the root's twin.
-fn move_back(edit cells: [Links], root: u32) -> u32 {
+fn move_back(
+  edit cells: [Links],
+  root: u32,
+  tour: ProofOnly<Tour>,
+  before: ProofOnly<List<Links>>,
+) -> u32 {
+  proved require tour.follows(before, root), tour.ends_at(root, :after_tail), tour.is_finished()
+  proved require search.has_no_flags(before),
+    any first_free: u32 { tour.pairs(before, first_free) },
+    tour.is_moved_out(before, cells)
+  claim never panics
+  claim terminates
+  claim tour.is_retraced_to(-1, before, cells) and result == tour.partners[root]
+
   var current = root, stage = Stage.after_tail
 
   // The word that the walk has just finished with, and what stands for it in the copy.
   var word = nil, twin_word = nil
   loop {
+    invariant tour.is_found(current)
+      and tour.is_retraced_to(tour.time_of(current, stage), before, cells)
+    invariant if stage is :before_tail { word == before[current].tail }
+    invariant if stage is :before_head { word == before[current].head }
+    invariant stage is :after_tail or twin_word == tour.pairing().twin_word(word)
+    decreases tour.time_of(current, stage)
+
+    spec time = tour.time_of(current, stage)
     twin = twin_of(cells, current)
+    prove twin == tour.partners[current]
     match stage {
       :after_tail => {
         tail = cells[twin].tail
@@ -130,21 +206,28 @@ fn move_back(edit cells: [Links], root: u32) -> u32 {
         } else {
           (word, twin_word, stage) = (tail, twin_of(cells, tail), :before_tail)
         }
+
+        prove tour.is_found(current) and tour.time_of(current, stage) == time - 1
+        prove tour.is_retraced_to(time - 1, before, cells)
       }
       :before_tail => {
         // The twin keeps both tails while the head is done. The walk will bring the head back.
         head = cells[twin].head
         cells[twin] = Links { head: word, tail: twin_word }
+        prove tour.is_retraced_to(time - 1, before, cells)
         if was_found_from(cells, head, way_back: current) {
           (current, stage) = (head, :after_tail)
         } else {
           (word, twin_word, stage) = (head, twin_of(cells, head), :before_head)
         }
+
+        prove tour.is_found(current) and tour.time_of(current, stage) == time - 1
       }
       :before_head => {
         way_back = cells[current].tail
         cells[current] = Links { head: word, tail: cells[twin].head }
         cells[twin].head = twin_word
+        prove tour.is_retraced_to(time - 1, before, cells)
         if way_back == nil { return twin }
         (word, twin_word) = (current, twin)
         (current, stage) =

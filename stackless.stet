@@ -255,7 +255,8 @@ pub fn Memory.copy(edit self, value: Value) -> Value fails OutOfCells {
   size = @size(value)
   if @free.size < size { @collect_keeping(value, :nil) }
   if @free.size < size { fail OutOfCells {} }
-  to_value(copier.duplicate(edit @cells, edit @free, to_word(value)))
+  :cell(cell) = value else return value
+  to_value(copier.duplicate(edit @cells, edit @free, cell.index))
 }
 
 pub fn Memory.head(self, cell: Cell) -> Value {
