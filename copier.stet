@@ -49,7 +49,7 @@ pub fn duplicate(edit cells: [Links], edit free: FreeList, root: u32) -> u32 {
 
 // The cells that the root leads to are paired with the free cells below `first_free`. Each of those
 // now holds a copy of its partner, and every other cell is bit for bit as it was.
-pub spec fn Pairing.duplicates(
+internal spec fn Pairing.duplicates(
   self,
   before: [Links],
   after: [Links],
@@ -75,11 +75,11 @@ pub spec fn Pairing.duplicates(
 }
 
 // What the twin of a cell has to hold.
-pub spec fn Pairing.twin_links(self, cell: Links) -> Links {
+internal spec fn Pairing.twin_links(self, cell: Links) -> Links {
   Links { head: @twin_word(cell.head), tail: @twin_word(cell.tail) }
 }
 
-pub spec fn Pairing.twin_word(self, word: u32) -> u32 {
+internal spec fn Pairing.twin_word(self, word: u32) -> u32 {
   if word < @partners.size { @partners[word] } else { word }
 }
 

@@ -6,6 +6,7 @@ pub type Call =
   | reserve(Size)
   | collect
   | size(Value)
+  | copy_value(Value)
   | head(Cell)
   | tail(Cell)
   | root(Size)
@@ -18,7 +19,7 @@ pub spec fn is_valid(memory: Memory, call: Call) -> Bool {
   match call {
     :cons(head, tail) => is_usable(memory, head) and is_usable(memory, tail)
     :reserve(_) | :collect => true
-    :size(value) => is_usable(memory, value)
+    :size(value) | :copy_value(value) => is_usable(memory, value)
     :head(cell) | :tail(cell) => memory.is_in_use(cell)
     :root(slot) => slot < memory.root_count()
     :set_head(cell, value) | :set_tail(cell, value) => {
@@ -43,6 +44,7 @@ pub fn make_valid_call(edit memory: Memory, call: Call) fails OutOfCells {
     :reserve(count) => memory.reserve(count)
     :collect => memory.collect()
     :size(value) => _ = memory.size(value)
+    :copy_value(value) => _ = memory.copy(value)
     :head(cell) => _ = memory.head(cell)
     :tail(cell) => _ = memory.tail(cell)
     :root(slot) => _ = memory.root(slot)

@@ -2,7 +2,7 @@
 
 pub module
 
-part live, proofs/collection
+part live, twins, proofs/collection, proofs/copying
 
 import ./collector { FreeList, is_free }
 import ./copier
@@ -251,12 +251,91 @@ pub fn Memory.size(edit self, value: Value) -> Size {
 pub fn Memory.copy(edit self, value: Value) -> Value fails OutOfCells {
   require @can_store(value)
   claim never allocates
+  claim never panics
+  claim terminates
 
+  // The copy has exactly the original's shape and numbers, and is made of new cells alone.
+  claim if succeeds {
+    any pairing: Pairing { @has_copy(old self, value, result, pairing) }
+  }
+
+  // The original, the roots and every live cell are as they were, even if it fails.
+  claim @roots == old @roots and @keeps_live_cells(old self, [value])
+
+  // While enough cells are free there's no collection, and no cell that's in use is touched.
+  spec needed = (old self).reached_count(value)
+  claim if (old self).free_count() >= needed {
+    succeeds and @free_count() == (old self).free_count() - needed and @keeps_cells_in_use(old self)
+  }
+
+  claim if value is not :cell(_) { succeeds and result == value and identical(self, old self) }
+
+  // It fails just when there's too little garbage to make room, and then it has only collected.
+  claim fails == ((old self).dead_count([value]) < needed)
+  claim if fails { @is_collected_from(old self, [value]) }
+
+  // If it collects, it frees all the garbage.
+  claim if succeeds and (old self).free_count() < needed {
+    @free_count() == (old self).dead_count([value]) - needed
+  }
+
+  // It takes the lowest free cells.
+  claim @took_lowest_cells(old self, value)
+
+  proof free_cells_are_dead(self, [value])
+  proof nil_keeps_nothing_more(self, value)
+  proof value_is_live(self, value)
   size = @size(value)
-  if @free.size < size { @collect_keeping(value, :nil) }
-  if @free.size < size { fail OutOfCells {} }
+  if @free.size < size {
+    @collect_keeping(value, :nil)
+    proof collection_keeps_shape(old self, self, value)
+    if @free.size < size { fail OutOfCells {} }
+  }
+
   :cell(cell) = value else return value
-  to_value(copier.duplicate(edit @cells, edit @free, cell.index))
+  spec ready = self
+  twin = @copy_into_free_cells(cell)
+  prove every pairing: Pairing {
+    if @has_copy(ready, value, :cell(twin), pairing) {
+      @has_copy(old self, value, :cell(twin), pairing)
+    }
+  }
+
+  :cell(twin)
+}
+
+fn Memory.copy_into_free_cells(edit self, original: Cell) -> Cell {
+  proved require @is_in_use(original), @reached_count(:cell(original)) <= @free_count()
+  claim never panics
+  claim terminates
+
+  spec value = Value.cell(original)
+  claim any pairing: Pairing { @has_copy(old self, value, :cell(result), pairing) }
+  claim @roots == old @roots
+    and @keeps_cells_in_use(old self)
+    and @took_lowest_cells(old self, value)
+  claim @free_count() == (old self).free_count() - (old self).reached_count(value)
+
+  proof marks_are_sound(@cells, [original.index])
+  index = copier.duplicate(edit @cells, edit @free, original.index)
+  prove every pairing: Pairing {
+    if pairing.duplicates(old @cells, @cells, original.index, @free.first) { are_sound(@cells) }
+  } by {
+    duplicate_is_sound(old self, @cells, original.index, @free.first, pairing)
+  }
+
+  prove are_sound(@cells)
+  prove index < max_cells
+  prove every pairing: Pairing {
+    if pairing.duplicates(old @cells, @cells, original.index, @free.first)
+        and index == pairing.twin_word(original.index) {
+      @has_copy(old self, value, :cell(Cell { index }), pairing)
+    }
+  } by {
+    duplicate_is_copy(old self, self, original, Cell { index }, pairing)
+  }
+
+  Cell { index }
 }
 
 pub fn Memory.head(self, cell: Cell) -> Value {
