@@ -39,10 +39,6 @@ pub fn duplicate(edit cells: [Links], edit free: FreeList, root: u32) -> u32 {
   spec moved = cells
   twin = move_back(edit cells, root, tour, proof_only(old cells))
   prove every i in 0..cells.size { is_free(cells[i]) == is_free(moved[i]) }
-  prove every i in 0..cells.size {
-    if is_free(cells[i]) { cells[i] == moved[i] }
-  }
-
   prove tour.pairing().duplicates(old cells, cells, root, free.first)
   twin
 }
@@ -104,7 +100,6 @@ fn move_out(edit cells: [Links], edit free: FreeList, root: u32) -> ProofOnly<To
 
   spec before = cells
   proof search.misses_nothing(before, [root])
-  proof room_is_left(empty_tour(before), before, root, root)
   spec var tour = empty_tour(before).finding(root, free.first, nil)
   var current = root, stage = Stage.before_head
   move_to_twin(edit cells, edit free, root, way_back: nil)

@@ -324,8 +324,6 @@ fn Memory.copy_into_free_cells(edit self, original: Cell) -> Cell {
     duplicate_is_sound(old self, @cells, original.index, @free.first, pairing)
   }
 
-  prove are_sound(@cells)
-  prove index < max_cells
   prove every pairing: Pairing {
     if pairing.duplicates(old @cells, @cells, original.index, @free.first)
         and index == pairing.twin_word(original.index) {

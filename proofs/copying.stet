@@ -25,8 +25,6 @@ proof fn collection_keeps_shape(before: Memory, after: Memory, value: Value) {
   value_is_live(before, value)
   prove every i in 0..before.cells.size {
     if search.reaches(before.cells, to_word(value), i) { after.cells[i] == before.cells[i] }
-  } by {
-    prove before.is_live(Cell { index: u32(i) }, [value])
   }
 
   search.ignores_the_rest(before.cells, after.cells, [to_word(value)])

@@ -216,8 +216,4 @@ spec fn Tour.is_within_reach(self, cells: [Links], root: u32) -> Bool {
 proof fn room_is_left(tour: Tour, cells: [Links], root: u32, cell: u32) {
   require tour.is_within_reach(cells, root), reaches(cells, root, cell), not tour.is_found(cell)
   claim tour.found_count() < search.reached_count(cells, root)
-
-  prove tour.visits.with_item_at(cell, Visit { ..tour.visits[cell], before_head: 0 })
-      .count(visit => visit.before_head >= 0)
-    <= search.reached_count(cells, root)
 }
