@@ -1,6 +1,6 @@
 // How a cell is stored. It takes eight bytes, which are two words of 32 bits:
 //
-//   bit 31        the collector's flag, which is clear outside a collection
+//   bit 31        the collector's flag, which is clear between calls
 //   bits 0 to 30  0 up to 2^30 - 3    a link to the cell at that index
 //                 2^30 - 2            vacant, which only the head of a free cell holds
 //                 2^30 - 1            nil

@@ -176,9 +176,9 @@ pub fn Memory.cons(edit self, head: Value, tail: Value) -> Cell fails OutOfCells
   Cell { index }
 }
 
-// Makes sure that the next `count` calls of `cons` succeed without collecting, so that a structure
-// can be built from parts that no root leads to yet. It collects if too few cells are free, so call
-// it before making the first part.
+// Makes sure that `cons` and `copy` can take the next `count` cells without collecting, so that a
+// structure can be built from parts that no root leads to yet. It collects if too few cells are
+// free, so call it before making the first part.
 pub fn Memory.reserve(edit self, count: Size) fails OutOfCells {
   claim never allocates
   claim never panics
