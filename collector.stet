@@ -62,6 +62,26 @@ pub fn count_reached(edit cells: [Links], root: u32) -> Size {
   count
 }
 
+// Marks every cell in use that the root doesn't lead to, and all that those cells lead to.
+pub fn mark_from_outside(edit cells: [Links], root: u32) {
+  proved require cells.size <= layout.max_cells, search.has_no_flags(cells)
+
+  // The cells outside are those that are in use and that this leaves unmarked.
+  mark(edit cells, root)
+  for edit cell in cells {
+    if cell.head != vacant { cell.head ^= flag }
+  }
+
+  // A walk stops at a marked cell, so each of those has to start its own.
+  for index in 0..cells.size {
+    Links { head, tail } = cells[index]
+    if head >= flag {
+      mark(edit cells, head - flag)
+      mark(edit cells, tail)
+    }
+  }
+}
+
 // Visits the cells that the root leads to, by the Deutsch-Schorr-Waite method, and counts them. It
 // either marks those that are unmarked or unmarks those that are marked, and stops at any other.
 //

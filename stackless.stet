@@ -336,6 +336,24 @@ fn Memory.copy_into_free_cells(edit self, original: Cell) -> Cell {
   Cell { index }
 }
 
+// Stores nil in a root, frees the cells of the list that it held, and returns how many it freed. It
+// isn't a collection, and frees no other cell. Any part of the list that another root or a cell in
+// use outside the list leads to is kept, and isn't counted.
+pub fn Memory.delete(edit self, slot: Size) -> Size {
+  require slot < @root_count()
+  claim never allocates
+
+  list = replace(edit @roots[slot], nil)
+  if list >= @cells.size { return 0 }
+
+  collector.mark_from_outside(edit @cells, list)
+  for root in @roots { collector.mark(edit @cells, root) }
+
+  free_before = @free.size
+  @free = collector.sweep(edit @cells)
+  @free.size - free_before
+}
+
 pub fn Memory.head(self, cell: Cell) -> Value {
   require @is_in_use(cell)
   claim never panics

@@ -271,6 +271,111 @@ test "reserved cells can go to any mix of copies and single cells" {
   }
 }
 
+// The indexes of the next few cells to be handed out.
+fn Memory.next_places(edit self, count: Size) -> List<Int> {
+  List.filled_by(count, _ => Int(@cons(:nil, :nil).index))
+}
+
+test "deleting a root frees its list at once, and deleting it again frees nothing" {
+  sim.allow_panics(1)
+  var memory = Memory(10, 2)
+  memory.set_root(0, memory.list_of([1, 2, 3]))
+  expect memory.delete(0) == 3
+  expect memory.root(0) == :nil and memory.free_count() == 10
+
+  freed = Cell { index: u32(each(0..3)) }
+  expect tasks.isolated(() => memory.head(freed)) fails tasks.StopReport(_)
+  expect memory.delete(0) == 0 and memory.free_count() == 10
+}
+
+test "a delete leaves a copy and a loose part alone" {
+  var memory = Memory(10, 2)
+  memory.set_root(0, memory.list_of([1, 2, 3]))
+  memory.set_root(1, memory.copy(memory.root(0)))
+  loose = memory.list_of([9])
+  expect memory.delete(0) == 3 and memory.free_count() == 6
+  expect memory.numbers(memory.root(1)) == [1, 2, 3] and memory.numbers(loose) == [9]
+  expect memory.next_places(4) == [0, 1, 2, 7]
+}
+
+test "after a delete, copies and new cells still take the lowest free cells" {
+  var memory = Memory(8, 2)
+  _ = memory.list_of([0])
+  rest = memory.list_of([2])
+  memory.set_root(1, memory.list_of([5]))
+  memory.set_root(0, :cell(memory.cons(:number(1), rest)))
+  _ = memory.list_of([0])
+  expect memory.delete(0) == 2 and memory.free_count() == 5
+  expect memory.places(memory.copy(memory.root(1))) == [1]
+  expect memory.next_places(2) == [3, 5]
+}
+
+test "a delete counts a looped cell once, and works with memory full" {
+  var memory = Memory(3, 2)
+  a = memory.cons(:number(1), :nil)
+  c = memory.cons(:nil, :cell(a))
+  b = memory.cons(:cell(a), :cell(c))
+  memory.set_tail(a, :cell(b))
+  memory.set_head(c, :cell(c))
+  memory.set_root(1, :cell(b))
+  expect memory.delete(1) == 3 and memory.free_count() == 3
+}
+
+test "a delete counts a cell that the list reaches in several ways once" {
+  var memory = Memory(30, 2)
+  memory.set_root(0, memory.doubled_list())
+  expect memory.delete(0) == 30 and memory.free_count() == 30
+}
+
+test "deleting a number frees nothing, and a root that's out of range can't be deleted" {
+  sim.allow_panics(1)
+  var memory = Memory(0, 2)
+  memory.set_root(0, :number(7))
+  memory.set_root(1, :number(8))
+  expect memory.delete(0) == 0
+  expect memory.root(0) == :nil and memory.root(1) == :number(8)
+  expect tasks.isolated(() => {
+    var changed = copy memory
+    changed.delete(2)
+  }) fails tasks.StopReport(_)
+}
+
+test "a list that two roots hold is freed only when the second is deleted" {
+  var memory = Memory(3, 2)
+  memory.set_root(0, memory.list_of([1, 2, 3]))
+  memory.set_root(1, memory.root(0))
+  first = each(0, 1)
+  expect memory.delete(first) == 0 and memory.root(first) == :nil
+  expect memory.numbers(memory.root(1 - first)) == [1, 2, 3]
+  expect memory.delete(1 - first) == 3
+}
+
+test "a delete keeps the part of its list that another list shares, rooted or not" {
+  var memory = Memory(4, 2)
+  rest = memory.list_of([2, 3])
+  memory.set_root(0, :cell(memory.cons(:number(1), rest)))
+  other = Value.cell(memory.cons(:number(9), rest))
+  is_rooted = each(true, false)
+  if is_rooted { memory.set_root(1, other) }
+
+  expect memory.delete(0) == 1 and memory.next_places(1) == [2]
+  expect memory.numbers(other) == [9, 2, 3]
+  memory.collect()
+  expect memory.free_count() == if is_rooted { 1 } else { 4 }
+}
+
+test "a link to any cell of a ring keeps all of it from a delete" {
+  var memory = Memory(4, 1)
+  memory.set_root(0, memory.list_of([1, 2, 3]))
+  ring = memory.spine(memory.root(0))
+  memory.set_tail(ring[2], memory.root(0))
+  _ = memory.cons(:cell(ring[each(0..3)]), :nil)
+
+  var expected = copy memory
+  expected.set_root(0, :nil)
+  expect memory.delete(0) == 0 and memory == expected
+}
+
 type Use =
   | cons_head
   | cons_tail
