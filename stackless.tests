@@ -512,6 +512,30 @@ fn copy_in_both(edit memory: Memory, edit model: Model, value: Value) {
   for cell in new_cells { model.cells[cell] = memory.contents(cell) }
 }
 
+// All the list's cells are to go, and then any that something which stays links to is spared, until
+// there are no more of those.
+fn Model.delete(edit self, slot: Size) -> Int {
+  var is_going = @reachable([@roots[slot]])
+  @roots[slot] = :nil
+  loop {
+    var held = copy @roots
+    for cell, (head, tail) in @cells {
+      if not is_going[cell.index] { held.extend([head, tail]) }
+    }
+
+    spared = indexes(held).filter(index => is_going[index])
+    if spared.is_empty() { break }
+    for index in spared { is_going[index] = false }
+  }
+
+  @cells.retain((cell, _) => not is_going[cell.index])
+  is_going.count(goes => goes)
+}
+
+fn delete_in_both(edit memory: Memory, edit model: Model, slot: Size) {
+  expect memory.delete(slot) == model.delete(slot)
+}
+
 fn expect_agreement(memory: Memory, model: Model) {
   expect memory.free_count() == model.size - model.cells.size
   for slot, value in model.roots { expect memory.root(slot) == value }
@@ -525,7 +549,7 @@ fn expect_agreement(memory: Memory, model: Model) {
 
 fn step_in_both(edit memory: Memory, edit model: Model, edit rng: random.Rng) {
   value = model.any_value(edit rng)
-  match rng.below(19) {
+  match rng.below(20) {
     0 => {
       memory.collect()
       model.collect([])
@@ -546,6 +570,7 @@ fn step_in_both(edit memory: Memory, edit model: Model, edit rng: random.Rng) {
     7 => reserve_in_both(edit memory, edit model, rng.below(6))
     8 => expect memory.size(value) == model.size_of(value)
     9..=10 => copy_in_both(edit memory, edit model, value)
+    11 => delete_in_both(edit memory, edit model, rng.below(model.roots.size))
     else => cons_in_both(edit memory, edit model, value, model.any_value(edit rng))
   }
 }
@@ -607,6 +632,62 @@ test "a random heap is copied rightly" (seed: u64, size: u8) {
   check_copying(heap_of(cell_count, _ => rng.below(choices)))
 }
 
+// Deletes a root that holds the first of some cells, while another root holds `other`. The rest of
+// the memory is free, and the cells that come off the free list afterward are checked too.
+fn check_deleting(heap: [(Value, Value)], other: Value) {
+  size = 2 * heap.size
+  var memory = Memory(size, 2)
+  var model = Model { size, cells: Map(), roots: [:cell(spread_cell(0)), other] }
+
+  // A list of the cells in between is deleted first, which leaves those free.
+  for _ in heap {
+    memory.set_root(0, :cell(memory.cons(:nil, memory.root(0))))
+    _ = memory.cons(:nil, :nil)
+  }
+
+  expect memory.delete(0) == heap.size
+  for slot, value in model.roots { memory.set_root(slot, value) }
+  for position, (head, tail) in heap {
+    memory.set_head(spread_cell(position), head)
+    memory.set_tail(spread_cell(position), tail)
+    model.cells[spread_cell(position)] = (head, tail)
+  }
+
+  delete_in_both(edit memory, edit model, 0)
+  expect_agreement(memory, model)
+  free = List.filled_by(size, i => i).filter(i => not model.cells.has(Cell { index: u32(i) }))
+  expect memory.next_places(free.size) == free
+}
+
+test "every heap of up to three cells is deleted from rightly, whatever another root holds" {
+  for size in 1..=3 {
+    for code in 0..(size + 1).pow(2 * size) {
+      heap = heap_of(size, place => code / (size + 1).pow(place) % (size + 1))
+      check_deleting(heap, :nil)
+      for position in 0..size { check_deleting(heap, :cell(spread_cell(position))) }
+    }
+  }
+}
+
+test "every heap of four cells is deleted from rightly" {
+  set_time_limit(120s)
+  for code in 0..5.pow(8) {
+    check_deleting(heap_of(4, place => code / 5.pow(place) % 5), :nil)
+  }
+}
+
+// Links mostly lead a short way up, since in a tangle the cells outside would keep nearly all.
+test "a random heap is deleted from rightly" (seed: u64, size: u8) {
+  var rng = random.new(seed)
+  cell_count = 4 * Int(size) + 1
+  stray_chance = rng.float().powi(3)
+  heap = heap_of(cell_count, place => {
+    if rng.chance(stray_chance) { rng.below(2 * cell_count) } else { place / 2 + 1 + rng.below(2) }
+  })
+
+  check_deleting(heap, each(Value.nil, :cell(spread_cell(rng.below(cell_count)))))
+}
+
 // `never allocates` would let a Memory set a marking stack aside when it's made, but this wouldn't.
 test "a memory needs eight bytes a cell and no more, even to collect a list that fills it" {
   size = 1_000_000
@@ -630,4 +711,15 @@ test "eight bytes a cell is also enough to measure and copy a list that fills ha
   })
 
   expect counts == (size / 2, 0)
+}
+
+test "eight bytes a cell is also enough to delete a list that fills the memory" {
+  size = 1_000_000
+  freed = tasks.isolated(limits: tasks.Limits { memory: 8 * size + (64 << 10) }, () => {
+    var memory = Memory(size, 1)
+    for _ in 0..size { memory.set_root(0, :cell(memory.cons(memory.root(0), :nil))) }
+    memory.delete(0)
+  })
+
+  expect freed == size
 }
