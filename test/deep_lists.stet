@@ -1,5 +1,5 @@
-// Times a collection, a size and a copy of each awkward shape of list, and checks every link
-// afterward. A list has half a million cells and then five million, unless an argument gives
+// Times a collection, a size, a copy and a delete of each awkward shape of list, and checks every
+// link afterward. A list has half a million cells and then five million, unless an argument gives
 // another number.
 import random
 import stackless { Cell, Memory, Value }
@@ -11,6 +11,12 @@ const root_count = 100_000
 
 // It's ten seconds for five million cells. A busy machine could miss a limit of less than a second.
 fn time_limit(size: Int) -> Duration { max(1s, 2us * size) }
+
+// A copy takes four walks to a collection's one, and a delete up to two, which tells when each step
+// misses the cache.
+fn longer_limit(shape: Shape, size: Int) -> Duration {
+  time_limit(size) * if shape is :scattered { 3 } else { 1 }
+}
 
 type Shape = nested | flat | zigzag | shared | ring | tree | scattered
 
@@ -69,6 +75,8 @@ type Harm =
   | wrong_copy(Shape)
   | slow_size(Shape)
   | slow_copy(Shape)
+  | wrong_delete(Shape)
+  | slow_delete(Shape)
 
 // Fills a memory with a list of `size` cells, mixed with garbage. Returns the list's cells too.
 fn build(shape: Shape, size: Int, garbage_size: Int) -> (Memory, List<Cell>) {
@@ -141,18 +149,60 @@ fn measure_copy(shape: Shape, size: Int) {
 
   Console.print("{size} {shape.name}, size: {size_time.ms()} ms, copy: {copy_time.ms()} ms")
 
-  // A copy takes four walks to a collection's one, which tells when each step misses the cache.
-  limit = time_limit(size) * if shape is :scattered { 3 } else { 1 }
+  limit = longer_limit(shape, size)
   if size_time > limit { fail Harm.slow_size(shape) }
   if copy_time > limit { fail Harm.slow_copy(shape) }
   if not has_shape(memory, shape, cells) { fail Harm.changed_link(shape) }
 
   twins = cells_by_position(memory, shape, size, twin) else fail Harm.wrong_copy(shape)
   if not has_shape(memory, shape, twins) or memory.free_count() != 0 { fail Harm.wrong_copy(shape) }
+  measure_delete(memory, shape, cells, twins)
 
   // If the two had a cell in common, the original would keep it.
   memory.collect()
   if twins.any(cell => memory.is_in_use(cell)) { fail Harm.wrong_copy(shape) }
+}
+
+// The memory is full, with a list in root 0 and its copy. Times two deletes of the list while
+// something else holds it, and then one of each when nothing does.
+fn measure_delete(take memory: Memory, shape: Shape, cells: [Cell], twins: [Cell]) {
+  size = cells.size
+  original = Value.cell(cells[0])
+  for slot in 1..root_count { memory.set_root(slot, root_value(:mixed, slot, cells)) }
+  rooted_time = timed_delete(edit memory, shape, slot: 0, expected: 0)
+  for slot in 1..root_count { memory.set_root(slot, :nil) }
+
+  // Now it's held by a link from the copy, which no root leads to.
+  last = twins[size - 1]
+  last_tail = memory.tail(last)
+  memory.set_tail(last, original)
+  memory.set_root(0, original)
+  linked_time = timed_delete(edit memory, shape, slot: 0, expected: 0)
+  memory.set_tail(last, last_tail)
+  if not has_shape(memory, shape, cells) { fail Harm.changed_link(shape) }
+
+  memory.set_root(0, original)
+  memory.set_root(1, :cell(twins[0]))
+  list_time = timed_delete(edit memory, shape, slot: 0, expected: size)
+  if not has_shape(memory, shape, twins) { fail Harm.changed_link(shape) }
+  twin_time = timed_delete(edit memory, shape, slot: 1, expected: size)
+
+  times = [rooted_time, linked_time, list_time, twin_time].map(time => "{time.ms()} ms")
+  Console.print("{size} {shape.name}, deletes: {times.join(", ")}")
+}
+
+fn timed_delete(edit memory: Memory, shape: Shape, slot: Size, expected: Size) -> Duration {
+  free_before = memory.free_count()
+  start = Clock.monotonic()
+  freed = memory.delete(slot)
+  time = Clock.monotonic() - start
+
+  if freed != expected or memory.free_count() != free_before + freed {
+    fail Harm.wrong_delete(shape)
+  }
+
+  if time > longer_limit(shape, memory.cell_count() / 2) { fail Harm.slow_delete(shape) }
+  time
 }
 
 // Finds a list's cells from its first. In every shape, each is linked to from an earlier position.
