@@ -2,10 +2,10 @@
 //
 // The flag in the head marks the cell as reached. The flag in the tail says that the tail, and not
 // the head, is the link that's turned around at the moment.
-part proofs/route
+part proofs/route, proofs/outside
 
 import ./layout { Links, flag, nil, vacant }
-import ./search { is_marked, is_new, searched, unmarked_count, with_mark }
+import ./search { is_marked, is_new, reaches, searched, unmarked_count, with_mark }
 
 // The free cells, each of which has `vacant` in its head and the next one, or nil, in its tail.
 pub data FreeList { first: u32, size: Size }
@@ -65,21 +65,58 @@ pub fn count_reached(edit cells: [Links], root: u32) -> Size {
 // Marks every cell in use that the root doesn't lead to, and all that those cells lead to.
 pub fn mark_from_outside(edit cells: [Links], root: u32) {
   proved require cells.size <= layout.max_cells, search.has_no_flags(cells)
+  proved require every i in 0..cells.size { not (reaches(cells, root, i) and is_free(cells[i])) }
+  claim never panics
+  claim terminates
+
+  spec outside = links_outside(old cells, root)
+  claim cells == searched(old cells, outside)
+  claim is_at_rest(cells)
 
   // The cells outside are those that are in use and that this leaves unmarked.
   mark(edit cells, root)
-  for edit cell in cells {
-    if cell.head != vacant { cell.head ^= flag }
+  spec list_marked = cells
+  for index in 0..cells.size {
+    invariant every i in 0..index {
+      cells[i]
+        == if is_free(list_marked[i]) { list_marked[i] } else { with_opposite_mark(list_marked[i]) }
+    }
+
+    if cells[index].head != vacant { cells[index].head ^= flag }
   }
+
+  proof search.changes_no_link(old cells, [root])
+  proof search.changes_no_link(old cells, outside)
+  proof search.misses_nothing(old cells, outside)
 
   // A walk stops at a marked cell, so each of those has to start its own.
   for index in 0..cells.size {
+    invariant is_at_rest(cells) and is_partway(old cells, outside, cells)
+    invariant every i in 0..cells.size {
+      if is_marked(cells[i]) and (i < index or outside[i] == nil) {
+        is_finished(cells, (old cells)[i])
+      }
+    }
+
     Links { head, tail } = cells[index]
     if head >= flag {
+      proof marking_stays_partway(old cells, outside, cells, head - flag)
       mark(edit cells, head - flag)
+      proof marking_stays_partway(old cells, outside, cells, tail)
       mark(edit cells, tail)
     }
   }
+
+  proof finished_search_is_whole(old cells, outside, cells)
+}
+
+// For each cell, a link to it if it's in use and the root doesn't lead to it, or else nil.
+pub spec fn links_outside(cells: [Links], root: u32) -> [u32] {
+  require cells.size <= layout.max_cells
+
+  range_list(0, cells.size).map(i => {
+    if is_free(cells[i]) or reaches(cells, root, i) { nil } else { u32(i) }
+  })
 }
 
 // Visits the cells that the root leads to, by the Deutsch-Schorr-Waite method, and counts them. It
