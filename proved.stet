@@ -7,6 +7,7 @@ pub type Call =
   | collect
   | size(Value)
   | copy_value(Value)
+  | delete(Size)
   | head(Cell)
   | tail(Cell)
   | root(Size)
@@ -21,7 +22,7 @@ pub spec fn is_valid(memory: Memory, call: Call) -> Bool {
     :reserve(_) | :collect => true
     :size(value) | :copy_value(value) => is_usable(memory, value)
     :head(cell) | :tail(cell) => memory.is_in_use(cell)
-    :root(slot) => slot < memory.root_count()
+    :root(slot) | :delete(slot) => slot < memory.root_count()
     :set_head(cell, value) | :set_tail(cell, value) => {
       memory.is_in_use(cell) and is_usable(memory, value)
     }
@@ -45,6 +46,7 @@ pub fn make_valid_call(edit memory: Memory, call: Call) fails OutOfCells {
     :collect => memory.collect()
     :size(value) => _ = memory.size(value)
     :copy_value(value) => _ = memory.copy(value)
+    :delete(slot) => _ = memory.delete(slot)
     :head(cell) => _ = memory.head(cell)
     :tail(cell) => _ = memory.tail(cell)
     :root(slot) => _ = memory.root(slot)

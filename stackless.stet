@@ -2,7 +2,7 @@
 
 pub module
 
-part live, twins, proofs/collection, proofs/copying
+part live, twins, sharing, proofs/collection, proofs/copying, proofs/deleting
 
 import ./collector { FreeList, is_free }
 import ./copier
@@ -342,13 +342,46 @@ fn Memory.copy_into_free_cells(edit self, original: Cell) -> Cell {
 pub fn Memory.delete(edit self, slot: Size) -> Size {
   require slot < @root_count()
   claim never allocates
+  claim never panics
+  claim terminates
+  claim @root(slot) == :nil and @roots == (old @roots).with_item_at(slot, nil)
+  claim @free_count() == (old self).free_count() + result
 
+  // It frees just those of the list's cells that nothing else holds.
+  spec value = (old self).root(slot)
+  claim every cell: Cell {
+    @is_in_use(cell)
+      == if (old self).leads_to(value, cell) {
+        (old self).is_held_without(slot, cell)
+      } else {
+        (old self).is_in_use(cell)
+      }
+  }
+
+  // Each cell that's left holds what it did. Memory's own claims say that none links to a free one.
+  claim (old self).keeps_cells_in_use(self)
+
+  // A list that nothing else links into is freed whole.
+  claim if (old self).is_unshared(slot) { result == (old self).reached_count(value) }
+  claim if value is not :cell(_) { result == 0 and @cells == old @cells }
+
+  proof holding_is_sound(self, slot)
+  proof unshared_is_not_held(self, slot)
   list = replace(edit @roots[slot], nil)
   if list >= @cells.size { return 0 }
 
+  spec outside = collector.links_outside(@cells, list)
   collector.mark_from_outside(edit @cells, list)
-  for root in @roots { collector.mark(edit @cells, root) }
+  for done, root in @roots {
+    invariant collector.is_at_rest(@cells)
+      and @cells == searched(old @cells, outside + @roots[..done])
 
+    proof search.one_after_another(old @cells, outside + @roots[..done], [root])
+    collector.mark(edit @cells, root)
+  }
+
+  prove @cells == searched(old @cells, (old self).holders_without(slot))
+  proof marks_are_sound(old @cells, (old self).holders_without(slot))
   free_before = @free.size
   @free = collector.sweep(edit @cells)
   @free.size - free_before
