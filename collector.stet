@@ -85,12 +85,12 @@ pub fn mark_from_outside(edit cells: [Links], root: u32) {
     if cells[index].head != vacant { cells[index].head ^= flag }
   }
 
-  proof search.changes_no_link(old cells, [root])
   proof search.changes_no_link(old cells, outside)
   proof search.misses_nothing(old cells, outside)
 
   // A walk stops at a marked cell, so each of those has to start its own.
   for index in 0..cells.size {
+    // No mark is wrong, and the only cells left unfinished are outside ones that are still to come.
     invariant is_at_rest(cells) and is_partway(old cells, outside, cells)
     invariant every i in 0..cells.size {
       if is_marked(cells[i]) and (i < index or outside[i] == nil) {

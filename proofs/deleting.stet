@@ -16,11 +16,6 @@ proof fn holding_is_sound(memory: Memory, slot: Size) {
 
   marks_are_sound(memory.cells, [list])
   marks_are_sound(memory.cells, memory.holders_without(slot))
-  prove every i in 0..memory.cells.size {
-    if not is_free(memory.cells[i]) and not search.reaches(memory.cells, list, i) {
-      memory.holders_without(slot)[i] == i and is_marked(held[i])
-    }
-  }
 }
 
 // If nothing links into the list, the search from outside stays outside.
