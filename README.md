@@ -1,5 +1,5 @@
 # stackless
-Allocation and garbage collection for a pocket calculator that keeps its lists in a fixed array of two-link cells. The marker uses the Deutsch-Schorr-Waite method: it turns each link around on the way down and puts it right on the way up, so it needs no stack, however deep a list is. A sweep then gathers the unmarked cells into a free list. The package also measures and copies a list of any shape, again with no stack.
+Allocation and garbage collection for a pocket calculator that keeps its lists in a fixed array of two-link cells. The marker uses the Deutsch-Schorr-Waite method: it turns each link around on the way down and puts it right on the way up, so it needs no stack, however deep a list is. A sweep then gathers the unmarked cells into a free list. The package also measures, copies and deletes a list of any shape, again with no stack.
 
 Add the package with `stet add DIR calculator/stackless`, where DIR is this folder.
 
@@ -36,17 +36,22 @@ A head, a tail or a root holds a `Value`, which is `:nil`, `:number(n)` or `:cel
 | `copy(value)` | Makes a value of the same shape, sharing and loops included, that has no cell in common with the original. It takes exactly `size(value)` cells, the lowest free ones. If too few are free it collects first, and keeps its value. It fails with `OutOfCells` if too few are free even then, and has taken none. Nil or a number is its own copy. |
 | `reserve(count)` | Collects if it has to, so that the next `count` cells can go to any mix of `cons` and `copy` without collecting. It fails with `OutOfCells` if too few are free even then. |
 | `collect()` | Frees every cell that the roots don't lead to. No cell moves. |
+| `delete(slot)` | Stores nil in the root, frees the cells of the list that it held, and returns how many it freed, counting each once. Nil or a number gives 0. It isn't a collection: every other cell in use stays as it is, whether or not a root leads to it. Any part of the list that something else leads to is kept, as described below. It works with memory full, and never fails. |
 | `free_count()`, `cell_count()`, `root_count()` | Count the free cells, all the cells and the roots. |
 | `is_in_use(cell)`, `can_store(value)` | Say whether a cell is handed out, and whether a value is anything but a link to one that isn't. |
 
 **Only roots keep cells alive, and your variables don't.** `cons`, `copy`, `reserve` and `collect` may each free any cell that no root leads to, and `copy` and `reserve` do so even when they fail. So before you call one, store the cells that you still need in a root, or in a cell that a root leads to. The values that you pass to a `cons` or a `copy` are safe during that call. Like any new cell, a copy is garbage until a root leads to it. To build from several loose parts, call `reserve` once for them all, before you make the first.
 
-Using a cell that was collected panics, until it's handed out again: from then on the old name means the new cell. The very `cons` or `copy` that collects it may do that, so don't count on the panic, or on `is_in_use`, to tell you that a cell was lost. Use a cell only with the memory that it came from, since in another it means the cell at the same index.
+**`delete` keeps what's shared.** If another root, or a cell in use outside the list, leads to some of the list's cells, those stay in use and aren't counted. So of two roots that hold the same list, deleting the first returns 0, and deleting the second frees it. Garbage that links into the list keeps cells too, since it can't be told from a part that you're still building, and a later collection frees both. A variable of yours that names one of the list's cells doesn't keep it.
+
+Using a cell that was collected or deleted panics, until it's handed out again: from then on the old name means the new cell. The very `cons` or `copy` that collects it may do that, so don't count on the panic, or on `is_in_use`, to tell you that a cell was lost. Use a cell only with the memory that it came from, since in another it means the cell at the same index.
 
 ## Speed
 A collection takes time in proportion to the cells and the roots. On one core, with a list of five million cells among half as much garbage, it took about 40 ms, whether the list was nested, flat, shared or looped. With the cells shuffled, so that every step misses the cache, it took 1.2 s. To measure it yourself, run `stet build test/deep_lists.stet -o tmp/deep && tmp/deep 5000000`.
 
 Apart from any collection, `size` and `copy` take time in proportion to the value's cells, however large the memory is and however many roots it has. For those lists of five million, a size took about 80 ms and a copy 200 ms, or 3.4 s and 7 s with the cells shuffled. A million sizes and copies of `(1 2 3)`, in ten million cells, took 150 ms in all. A copy uses Robson's method, which copier.stet describes.
+
+A `delete` goes over all the cells and roots, however short its list is, and takes a few times as long as a collection. For those lists of five million, in ten million cells, it took 70 to 180 ms, or up to 3 s with the cells shuffled.
 
 Leave some cells to spare. If all but one are live, every `cons` has to collect, which is 40 ms a call at that size.
 
@@ -60,15 +65,17 @@ A cell is *live* if a plain search with a stack reaches it from the roots, or du
 - **`size` counts each of a value's cells once,** and leaves the Memory bit for bit as it was.
 - **A copy has exactly the shape and the numbers of its original.** Each of the original's cells has a twin of its own, which wasn't live. The twin holds the same nils and numbers, and links to the twin of each cell that the original links to. The copy takes just that many cells, and they're the lowest free ones. Nil or a number comes back as it is, and nothing changes.
 - **After a copy, even one that fails, the original, the roots and every live cell hold what they did.** If enough cells were free, it succeeds, and the garbage is untouched too. Otherwise it frees all the garbage. It fails just when the free cells and the garbage together are too few, and has then done nothing but collect.
+- **`delete` frees just those of the list's cells that nothing else leads to.** It keeps one only if you can get to it from another root, or from a cell in use outside the list. If nothing links into the list, it returns the list's size. The root then holds nil, no other root changes, every cell outside the list that was in use still is, and every cell that's left holds what it did.
+- **The free count goes up by exactly the number that `delete` returns.** That's 0 for nil or a number, and then no cell changes.
 - **Between calls,** none of the collector's bits is set, no root or cell in use links to a free cell, and the free list has each free cell once, `free_count()` of them in all. A new Memory is all free.
-- **A collection, a size and a copy always end.**
+- **A collection, a size, a copy and a delete always end.**
 - `set_head`, `set_tail` and `set_root` change the one place that they name, and nothing else.
 - Every value reads back as it was stored, and no number can be mistaken for a link, for a free cell or for one of the collector's bits.
-- Reading, storing, `cons`, `size`, `copy`, `reserve` and `collect` never panic if they're given cells that are in use and roots that exist. That rules out running out of stack, however deep a list is. Nor is any size of Memory refused, up to the limit above, if the machine has room for it.
+- Reading, storing, `cons`, `size`, `copy`, `delete`, `reserve` and `collect` never panic if they're given cells that are in use and roots that exist. That rules out running out of stack, however deep a list is. Nor is any size of Memory refused, up to the limit above, if the machine has room for it.
 
-The compiler also checks that `cons`, `size`, `copy`, `reserve` and `collect` allocate no memory.
+The compiler also checks that `cons`, `size`, `copy`, `delete`, `reserve` and `collect` allocate no memory.
 
-The proofs stop at the package's calls. They don't show that your program roots the cells that it still needs, so a name that you kept for a collected cell may come to mean a new one. Nor do they say how long a call takes.
+The proofs stop at the package's calls. They don't show that your program roots the cells that it still needs, so a name that you kept for a freed cell may come to mean a new one. Nor do they say how long a call takes.
 
 ## What's checked on every call
 A call panics if it's asked to read, write, link to, measure or copy a cell that isn't in use, or is given a root that's out of range. Tests try each of those refusals.
@@ -76,6 +83,7 @@ A call panics if it's asked to read, write, link to, measure or copy a cell that
 ## What's only tested
 - **Time grows linearly, and a list several million deep takes seconds at most.** Seven shapes of list have to be collected with every link intact, within a second at half a million cells and within ten at five million. There are 100,000 roots, which first all hold the whole list, and then hold pieces of it, nil and numbers. Reserving and handing out the freed cells, one at a time, has the same limits.
 - **The time of a size or a copy grows with the value alone.** The same lists have to be measured and copied within those limits, or three times those for the shuffled one. A million sizes and copies of a short list in ten million cells have five seconds, with one root and with a million.
-- **A cell takes eight bytes, and nothing else is set aside.** A million cells have to be made, filled and collected in eight million bytes and 64 KB. The same limit holds for measuring and copying a list that fills half of them.
+- **A delete takes seconds at most.** The same lists have to be deleted beside a copy of them, within the limits that a copy has: while other roots hold them, while a loose cell does, and when nothing does.
+- **A cell takes eight bytes, and nothing else is set aside.** A million cells have to be made, filled and collected in eight million bytes and 64 KB. The same limit holds for measuring and copying a list that fills half of them, and for deleting one that fills them all.
 
 Tests also check the proved rules against a second search and a model, which share nothing with the claims: on every way to link up to four cells, on random heaps of up to a thousand, and after each step of random runs of calls.

@@ -67,7 +67,7 @@ pub fn Memory.root_count(self) -> Size { @roots.size }
 // How many cells can be handed out before the next collection.
 pub fn Memory.free_count(self) -> Size { @free.size }
 
-// Whether a cell has been handed out, and not collected since.
+// Whether a cell has been handed out, and not freed since.
 pub fn Memory.is_in_use(self, cell: Cell) -> Bool {
   cell.index < @cells.size and @cells[cell.index].head != vacant
 }
