@@ -56,16 +56,19 @@ A `delete` goes over all the cells and roots, however short its list is, and tak
 Leave some cells to spare. If all but one are live, every `cons` has to collect, which is 40 ms a call at that size.
 
 ## What's proved
-A cell is *live* if a plain search with a stack reaches it from the roots, or during a `cons` or a `copy`, from the values that it was given. That search is in search.stet. The live cells are proved to be just those that you can get to by `root`, `head` and `tail`, and a value's cells to be just those that you can get to from it. All of this holds for every Memory, however its lists share cells or loop:
+A value's cells are those that you can get to from it by `head` and `tail`. A cell is *live* if you can get to it from a root, or from a value passed to the `cons` or `copy` that's running. Any other cell in use is *garbage*. The live cells are proved to be just those that a plain search with a stack reaches (search.stet).
 
-- **After marking, every link is exactly as it was,** and the marked cells are those that the search reaches.
+These rules hold for every Memory, however its lists share cells or loop:
+
+- **After marking, every link is exactly as it was,** and the marked cells are those that the plain search reaches.
 - **A collection keeps precisely the live cells,** with their places and contents, frees all the rest, and leaves the roots alone. That goes for `collect`, and for a `cons` or a `reserve` that collects.
 - **A live cell is never handed out again.** `cons` hands out the lowest free cell, which then holds the two values that it was given. If a cell was free already, it doesn't collect, and changes no other cell.
 - **`OutOfCells` comes exactly when collecting can't help.** `cons` fails just when every cell is live, and then changes nothing. `reserve` fails just when the free cells and the garbage together are too few, and has then collected. If it succeeds, enough cells are free, and if there were enough already, it changes nothing.
 - **`size` counts each of a value's cells once,** and leaves the Memory bit for bit as it was.
-- **A copy has exactly the shape and the numbers of its original.** Each of the original's cells has a twin of its own, which wasn't live. The twin holds the same nils and numbers, and links to the twin of each cell that the original links to. The copy takes just that many cells, and they're the lowest free ones. Nil or a number comes back as it is, and nothing changes.
+- **A copy has exactly the shape and the numbers of its original.** Each of the original's cells has a twin of its own, which wasn't live. The twin holds the same nils and numbers, and links to the twin of each cell that the original links to. The copy takes no cells but the twins, and they're the lowest free ones. Nil or a number comes back as it is, and nothing changes.
 - **After a copy, even one that fails, the original, the roots and every live cell hold what they did.** If enough cells were free, it succeeds, and the garbage is untouched too. Otherwise it frees all the garbage. It fails just when the free cells and the garbage together are too few, and has then done nothing but collect.
-- **`delete` frees just those of the list's cells that nothing else leads to.** It keeps one only if you can get to it from another root, or from a cell in use outside the list. If nothing links into the list, it returns the list's size. The root then holds nil, no other root changes, every cell outside the list that was in use still is, and every cell that's left holds what it did.
+- **`delete` frees just those of the list's cells that nothing else leads to.** It keeps any that you can get to from another root, or from a cell in use outside the list, even one that's garbage. If there are none, it returns the list's size.
+- **`delete` stores nil in its root, and changes no other.** It frees no cell outside the list, and every cell still in use holds what it did.
 - **The free count goes up by exactly the number that `delete` returns.** That's 0 for nil or a number, and then no cell changes.
 - **Between calls,** none of the collector's bits is set, no root or cell in use links to a free cell, and the free list has each free cell once, `free_count()` of them in all. A new Memory is all free.
 - **A collection, a size, a copy and a delete always end.**
@@ -75,7 +78,7 @@ A cell is *live* if a plain search with a stack reaches it from the roots, or du
 
 The compiler also checks that `cons`, `size`, `copy`, `delete`, `reserve` and `collect` allocate no memory.
 
-The proofs stop at the package's calls. They don't show that your program roots the cells that it still needs, so a name that you kept for a freed cell may come to mean a new one. Nor do they say how long a call takes.
+The proofs stop at the package's calls. They don't show that your program roots the cells that it still needs, so a name that you kept for a freed cell may come to mean a new one. They don't show that your numbers fit: `:number(n)` panics if n is out of range, before the call begins. Nor do they say how long a call takes.
 
 ## What's checked on every call
 A call panics if it's asked to read, write, link to, measure or copy a cell that isn't in use, or is given a root that's out of range. Tests try each of those refusals.
