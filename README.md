@@ -36,24 +36,31 @@ A head, a tail or a root holds a `Value`, which is `:nil`, `:number(n)` or `:cel
 | `copy(value)` | Makes a value of the same shape, sharing and loops included, that has no cell in common with the original. It takes exactly `size(value)` cells, the lowest free ones. If too few are free it collects first, and keeps its value. It fails with `OutOfCells` if too few are free even then, and has taken none. Nil or a number is its own copy. |
 | `reserve(count)` | Collects if it has to, so that the next `count` cells can go to any mix of `cons` and `copy` without collecting. It fails with `OutOfCells` if too few are free even then. |
 | `collect()` | Frees every cell that the roots don't lead to. No cell moves. |
-| `delete(slot)` | Stores nil in the root, frees the cells of the list that it held, and returns how many it freed, counting each once. Nil or a number gives 0. It isn't a collection: every other cell in use stays as it is, whether or not a root leads to it. Any part of the list that something else leads to is kept, as described below. It works with memory full, and never fails. |
+| `delete(slot)` | Stores nil in the root, frees the cells of the list that it held, and returns how many it freed, counting each once. Nil or a number gives 0. It isn't a collection: every other cell in use stays as it is, whether or not a root leads to it. It may keep some of the list, as [Limits](#limits) explains. It works with memory full, and never fails. |
 | `free_count()`, `cell_count()`, `root_count()` | Count the free cells, all the cells and the roots. |
 | `is_in_use(cell)`, `can_store(value)` | Say whether a cell is handed out, and whether a value is anything but a link to one that isn't. |
 
 **Only roots keep cells alive, and your variables don't.** `cons`, `copy`, `reserve` and `collect` may each free any cell that no root leads to, and `copy` and `reserve` do so even when they fail. So before you call one, store the cells that you still need in a root, or in a cell that a root leads to. The values that you pass to a `cons` or a `copy` are safe during that call. Like any new cell, a copy is garbage until a root leads to it. To build from several loose parts, call `reserve` once for them all, before you make the first.
 
-**`delete` keeps what's shared.** If another root, or a cell in use outside the list, leads to some of the list's cells, those stay in use and aren't counted. So of two roots that hold the same list, deleting the first returns 0, and deleting the second frees it. Garbage that links into the list keeps cells too, since it can't be told from a part that you're still building, and a later collection frees both. A variable of yours that names one of the list's cells doesn't keep it.
+## Limits
+**`delete` keeps, and doesn't count, each cell that another root or any cell in use outside the list leads to.** So of two roots that hold the same list, deleting the first returns 0, and deleting the second frees it. Garbage keeps cells too, since it can't be told from a part that you're still building. If you drop the first item of `(1 2 3)` by storing the list's tail in the root, the dropped cell still links to the other two, and a delete returns 0. To get the full count, call `collect` before `delete`, at a time when you have no loose parts in hand.
 
-Using a cell that was collected or deleted panics, until it's handed out again: from then on the old name means the new cell. The very `cons` or `copy` that collects it may do that, so don't count on the panic, or on `is_in_use`, to tell you that a cell was lost. Use a cell only with the memory that it came from, since in another it means the cell at the same index.
+**A freed cell's name may come to mean a new cell.** Using a cell that was collected or deleted panics only until it's handed out again, and the very `cons` or `copy` that collects it may do that. So don't count on the panic, or on `is_in_use`, to tell you that a cell was lost, and drop your names for a list's cells when you delete it. Nested calls of `cons` need `reserve` first. Without it, the call that makes `(2)` for `((1) 2)` may collect `(1)` and take its cell, and you silently get `((2) 2)`.
+
+**Each `delete` goes over the whole memory,** however short its list is. To clear many roots, store nil in them and collect once.
+
+**A `delete` can take much longer than collecting garbage does.** It takes a few times as long as a collection in which the same cells are live, because it follows the links of every cell in use, and a collection doesn't follow those of garbage. Among ten million cells of scattered garbage, a delete took 0.4 to 0.6 s, where collecting them took 0.04 s. If you don't need the count and have no loose parts in hand, store nil in the root and collect instead.
+
+**A nearly full memory is slow,** because each collection frees so few cells that the next comes soon. In five million cells, twenty million calls of `cons` whose answers were dropped took 0.3 s with half of the cells live, 2 s with 90% and 21 s with 99%. If you can, give a memory about twice as many cells as will be live at once.
+
+**A cell's name doesn't say which memory it came from.** In another memory it means the cell at the same index, so use it only with its own.
 
 ## Speed
 A collection takes time in proportion to the cells and the roots. On one core, with a list of five million cells among half as much garbage, it took about 40 ms, whether the list was nested, flat, shared or looped. With the cells shuffled, so that every step misses the cache, it took 1.2 s. To measure it yourself, run `stet build test/deep_lists.stet -o tmp/deep && tmp/deep 5000000`.
 
 Apart from any collection, `size` and `copy` take time in proportion to the value's cells, however large the memory is and however many roots it has. For those lists of five million, a size took about 80 ms and a copy 200 ms, or 3.4 s and 7 s with the cells shuffled. A million sizes and copies of `(1 2 3)`, in ten million cells, took 150 ms in all. A copy uses Robson's method, which copier.stet describes.
 
-A `delete` goes over all the cells and roots, however short its list is, and takes a few times as long as a collection. For those lists of five million, in ten million cells, it took 70 to 180 ms, or up to 3 s with the cells shuffled.
-
-Leave some cells to spare. If all but one are live, every `cons` has to collect, which is 40 ms a call at that size.
+Deleting one of those lists of five million, in ten million cells, took 70 to 180 ms, or up to 3 s with the cells shuffled.
 
 ## What's proved
 A value's cells are those that you can get to from it by `head` and `tail`. A cell is *live* if you can get to it from a root, or from a value passed to the `cons` or `copy` that's running. Any other cell in use is *garbage*. The live cells are proved to be just those that a plain search with a stack reaches (search.stet).
@@ -78,7 +85,7 @@ These rules hold for every Memory, however its lists share cells or loop:
 
 The compiler also checks that `cons`, `size`, `copy`, `delete`, `reserve` and `collect` allocate no memory.
 
-The proofs stop at the package's calls. They don't show that your program roots the cells that it still needs, so a name that you kept for a freed cell may come to mean a new one. They don't show that your numbers fit: `:number(n)` panics if n is out of range, before the call begins. Nor do they say how long a call takes.
+The proofs stop at the package's calls. They don't show that your program roots the cells that it still needs. They don't show that your numbers fit: `:number(n)` panics if n is out of range, before the call begins. Nor do they say how long a call takes.
 
 ## What's checked on every call
 A call panics if it's asked to read, write, link to, measure or copy a cell that isn't in use, or is given a root that's out of range. Tests try each of those refusals.
