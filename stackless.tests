@@ -97,6 +97,29 @@ test "the cons that collects an unrooted part may hand it out again, under the s
   expect left == right and memory.is_in_use(left) and memory.head(left) == :number(2)
 }
 
+test "with enough reserved, nested calls of cons keep each other's cells" {
+  var memory = Memory(4, 2)
+  memory.set_root(0, memory.list_of([7]))
+  for _ in 0..3 { _ = memory.list_of([0]) }
+  expect memory.delete(0) == 1
+
+  memory.reserve(3)
+  both = memory.cons(memory.list_of([1]), memory.list_of([2]))
+  (head, tail) = memory.contents(both)
+  expect memory.places(head) == [0] and memory.places(tail) == [1] and both.index == 2
+  expect memory.numbers(head) == [1] and memory.numbers(tail) == [2]
+  expect memory.free_count() == 1
+}
+
+test "reserving no cells doesn't collect, and reserving more than there are does" {
+  var memory = Memory(3, 2)
+  for _ in 0..3 { _ = memory.list_of([0]) }
+  expect memory.reserve(0) succeeds
+  expect memory.free_count() == 0
+  expect memory.reserve(4) fails OutOfCells {}
+  expect memory.free_count() == 3
+}
+
 test "size counts a shared or looped cell once, and changes nothing in a full memory" {
   var memory = Memory(4, 0)
   looped = memory.cons(:number(1), :nil)
@@ -374,6 +397,64 @@ test "a link to any cell of a ring keeps all of it from a delete" {
   var expected = copy memory
   expected.set_root(0, :nil)
   expect memory.delete(0) == 0 and memory == expected
+}
+
+test "a dropped first item keeps the rest of its list from a delete, until it's collected" {
+  var memory = Memory(6, 2)
+  memory.set_root(0, memory.list_of([1, 2, 3]))
+  memory.set_root(0, memory.tail(cell_of(memory.root(0))))
+  expect memory.size(memory.root(0)) == 2
+
+  if each(true, false) {
+    expect memory.delete(0) == 0 and memory.free_count() == 3
+    memory.collect()
+  } else {
+    memory.collect()
+    expect memory.delete(0) == 2
+  }
+
+  expect memory.free_count() == 6
+}
+
+test "an item that was cut out keeps the items after it from a delete" {
+  var memory = Memory(8, 2)
+  memory.set_root(0, memory.list_of([1, 2, 3, 4, 5]))
+  memory.set_tail(Cell { index: 3 }, :cell(Cell { index: 1 }))
+  expect memory.size(memory.root(0)) == 4
+  expect memory.delete(0) == 2 and memory.free_count() == 5
+  expect memory.numbers(:cell(Cell { index: 2 })) == [3, 4, 5] and memory.next_places(1) == [3]
+}
+
+test "a deleted cell's name comes to mean the next cell in its place" {
+  var memory = Memory(10, 2)
+  memory.set_root(0, memory.list_of([1, 2, 3]))
+  name = cell_of(memory.tail(cell_of(memory.root(0))))
+  _ = memory.delete(0)
+  expect name.index == 1 and not memory.is_in_use(name)
+
+  _ = memory.list_of([9, 8])
+  expect memory.is_in_use(name) and memory.head(name) == :number(9)
+}
+
+test "a delete makes room for a copy that had failed" {
+  var memory = Memory(5, 2)
+  memory.set_root(0, memory.list_of([1, 2]))
+  memory.set_root(1, memory.list_of([3, 4]))
+  expect memory.copy(memory.root(0)) fails OutOfCells {}
+  expect memory.free_count() == 1 and memory.delete(1) == 2
+
+  twin = memory.copy(memory.root(0))
+  expect memory.places(twin) == [2, 3] and memory.numbers(twin) == [1, 2]
+  expect memory.free_count() == 1
+}
+
+test "a number doesn't keep the cell that has the same index from a delete" {
+  var memory = Memory(2, 2)
+  memory.set_root(0, memory.list_of([5]))
+  memory.set_root(1, :number(0))
+  loose = memory.cons(:number(0), :number(0))
+  expect memory.delete(0) == 1 and memory.free_count() == 1
+  expect memory.root(1) == :number(0) and memory.contents(loose) == (:number(0), :number(0))
 }
 
 type Use =
