@@ -1,6 +1,6 @@
 import random
 import ./layout { number_word }
-import ./plain
+import ./tests/plain
 
 fn cell(head: u32, tail: u32) -> Links { Links { head, tail } }
 

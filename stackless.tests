@@ -1,7 +1,8 @@
 import random
 import sim
 import tasks
-import ./plain
+import ./tests/helpers { cell_of, contents, list_of, next_places, numbers, places, spine }
+import ./tests/plain
 
 test "a new memory is all free, and its roots hold nil" {
   memory = Memory(3, 2)
@@ -99,21 +100,21 @@ test "the cons that collects an unrooted part may hand it out again, under the s
 
 test "with enough reserved, nested calls of cons keep each other's cells" {
   var memory = Memory(4, 2)
-  memory.set_root(0, memory.list_of([7]))
-  for _ in 0..3 { _ = memory.list_of([0]) }
+  memory.set_root(0, list_of(edit memory, [7]))
+  for _ in 0..3 { _ = list_of(edit memory, [0]) }
   expect memory.delete(0) == 1
 
   memory.reserve(3)
-  both = memory.cons(memory.list_of([1]), memory.list_of([2]))
-  (head, tail) = memory.contents(both)
-  expect memory.places(head) == [0] and memory.places(tail) == [1] and both.index == 2
-  expect memory.numbers(head) == [1] and memory.numbers(tail) == [2]
+  both = memory.cons(list_of(edit memory, [1]), list_of(edit memory, [2]))
+  (head, tail) = contents(memory, both)
+  expect places(memory, head) == [0] and places(memory, tail) == [1] and both.index == 2
+  expect numbers(memory, head) == [1] and numbers(memory, tail) == [2]
   expect memory.free_count() == 1
 }
 
 test "reserving no cells doesn't collect, and reserving more than there are does" {
   var memory = Memory(3, 2)
-  for _ in 0..3 { _ = memory.list_of([0]) }
+  for _ in 0..3 { _ = list_of(edit memory, [0]) }
   expect memory.reserve(0) succeeds
   expect memory.free_count() == 0
   expect memory.reserve(4) fails OutOfCells {}
@@ -134,98 +135,50 @@ test "size counts a shared or looped cell once, and changes nothing in a full me
   expect memory == before
 }
 
-// Makes the list from its end, so its first cell is the highest.
-fn Memory.list_of(edit self, numbers: [Number]) -> Value {
-  var list = Value.nil
-  for _, number in reverse numbers { list = :cell(@cons(:number(number), list)) }
-  list
-}
-
-fn Memory.numbers(self, list: Value) -> List<Int> {
-  @spine(list).map(cell => {
-    :number(number) = @head(cell) else panic("the list holds only numbers")
-    Int(number)
-  })
-}
-
-// The cells along a list's tails.
-fn Memory.spine(self, list: Value) -> List<Cell> {
-  var cells = List<Cell>(), rest = list
-  while rest is :cell(cell) {
-    cells.push(cell)
-    rest = @tail(cell)
-  }
-
-  expect rest == :nil
-  cells
-}
-
-fn Memory.places(self, list: Value) -> List<Int> {
-  @spine(list).map(cell => Int(cell.index)).sorted()
-}
-
-fn Memory.contents(self, cell: Cell) -> (Value, Value) { (@head(cell), @tail(cell)) }
-
-fn cell_of(value: Value) -> Cell {
-  :cell(cell) = value else panic("the value is a cell")
-  cell
-}
-
 test "editing a copy leaves the original alone, and the copy is garbage until it's rooted" {
   var memory = Memory(10, 1)
-  list = memory.list_of([1, 2, 3])
+  list = list_of(edit memory, [1, 2, 3])
   memory.set_root(0, list)
   expect memory.size(list) == 3
 
   twin = memory.copy(list)
-  expect memory.numbers(twin) == [1, 2, 3] and memory.places(twin) == [3, 4, 5]
+  expect numbers(memory, twin) == [1, 2, 3] and places(memory, twin) == [3, 4, 5]
   expect memory.free_count() == 4
 
   memory.set_head(cell_of(twin), :number(9))
-  expect memory.numbers(memory.root(0)) == [1, 2, 3]
+  expect numbers(memory, memory.root(0)) == [1, 2, 3]
   memory.collect()
   expect memory.free_count() == 7
 }
 
-// Each of its 30 cells has the one before as both its head and its tail.
-fn Memory.doubled_list(edit self) -> Value {
-  var value = Value.nil
-  for _ in 0..30 { value = :cell(@cons(value, value)) }
-  value
-}
-
 test "a copy keeps its sharing, and needs no cell to spare" {
   var memory = Memory(60, 1)
-  original = memory.doubled_list()
+  original = helpers.doubled_list(edit memory)
   expect memory.size(original) == 30
 
   twin = memory.copy(original)
   expect memory.size(twin) == 30 and memory.free_count() == 0
-  expect memory.places(twin) == List.filled_by(30, i => 30 + i)
-  for cell in memory.spine(twin) { expect memory.head(cell) == memory.tail(cell) }
+  expect places(memory, twin) == List.filled_by(30, i => 30 + i)
+  for cell in spine(memory, twin) { expect memory.head(cell) == memory.tail(cell) }
 }
 
 test "a copy that's one cell short fails, and takes none" {
   var memory = Memory(59, 1)
-  original = memory.doubled_list()
+  original = helpers.doubled_list(edit memory)
   expect memory.copy(original) fails OutOfCells {}
   expect memory.free_count() == 29 and memory.size(original) == 30
 }
 
 test "a copy keeps its loops, and nil and numbers are copied without collecting" {
   var memory = Memory(6, 1)
-  a = memory.cons(:number(1), :nil)
-  c = memory.cons(:nil, :cell(a))
-  b = memory.cons(:cell(a), :cell(c))
-  memory.set_tail(a, :cell(b))
-  memory.set_head(c, :cell(c))
+  (a, b, c) = helpers.three_looped_cells(edit memory)
   expect memory.size(:cell(each(a, b, c))) == 3
 
   b2 = cell_of(memory.copy(:cell(b)))
   (a2, c2) = (cell_of(memory.head(b2)), cell_of(memory.tail(b2)))
   expect [a2.index, b2.index, c2.index].sorted() == [3, 4, 5]
-  expect memory.contents(a2) == (:number(1), :cell(b2))
-  expect memory.contents(c2) == (:cell(c2), :cell(a2))
+  expect contents(memory, a2) == (:number(1), :cell(b2))
+  expect contents(memory, c2) == (:cell(c2), :cell(a2))
   expect memory.free_count() == 0
 
   expect memory.size(:cell(a)) == 3 and memory.size(:nil) == 0 and memory.size(:number(7)) == 0
@@ -243,19 +196,19 @@ test "nil and numbers are measured and copied even in a memory of no cells" {
 // returned is in cells 3 to 5, and no root leads to it.
 fn crowded_memory() -> (Memory, Value) {
   var memory = Memory(8, 1)
-  for _ in 0..2 { _ = memory.list_of([0]) }
-  memory.set_root(0, memory.list_of([7]))
-  list = memory.list_of([1, 2, 3])
-  _ = memory.list_of([0])
+  for _ in 0..2 { _ = list_of(edit memory, [0]) }
+  memory.set_root(0, list_of(edit memory, [7]))
+  list = list_of(edit memory, [1, 2, 3])
+  _ = list_of(edit memory, [0])
   (memory, list)
 }
 
 test "the collection in copy keeps its value, though no root leads to it" {
   var (memory, list) = crowded_memory()
   twin = memory.copy(list)
-  expect memory.places(twin) == [0, 1, 6] and memory.free_count() == 1
-  expect memory.numbers(twin) == [1, 2, 3] and memory.numbers(list) == [1, 2, 3]
-  expect memory.numbers(memory.root(0)) == [7]
+  expect places(memory, twin) == [0, 1, 6] and memory.free_count() == 1
+  expect numbers(memory, twin) == [1, 2, 3] and numbers(memory, list) == [1, 2, 3]
+  expect numbers(memory, memory.root(0)) == [7]
 }
 
 test "a copy that fails has collected, and has changed no live cell" {
@@ -267,7 +220,7 @@ test "a copy that fails has collected, and has changed no live cell" {
 
   for index in 0..6 {
     cell = Cell { index: u32(index) }
-    expect memory.contents(cell) == before.contents(cell)
+    expect contents(memory, cell) == contents(before, cell)
   }
 
   expect not memory.is_in_use(Cell { index: 6 }) and not memory.is_in_use(Cell { index: 7 })
@@ -277,13 +230,13 @@ test "a copy that fails has collected, and has changed no live cell" {
 test "reserved cells can go to any mix of copies and single cells" {
   sim.allow_panics(2)
   var memory = Memory(8, 1)
-  five = memory.list_of([5])
-  list = memory.list_of([1, 2])
+  five = list_of(edit memory, [5])
+  list = list_of(edit memory, [1, 2])
   memory.reserve(5)
   first = memory.copy(list)
   second = memory.copy(list)
   both = memory.cons(first, second)
-  expect memory.size(:cell(both)) == 5 and memory.free_count() == 0 and memory.numbers(five) == [5]
+  expect memory.size(:cell(both)) == 5 and memory.free_count() == 0 and numbers(memory, five) == [5]
 
   memory.collect()
   expect memory.free_count() == 8
@@ -294,15 +247,10 @@ test "reserved cells can go to any mix of copies and single cells" {
   }
 }
 
-// The indexes of the next few cells to be handed out.
-fn Memory.next_places(edit self, count: Size) -> List<Int> {
-  List.filled_by(count, _ => Int(@cons(:nil, :nil).index))
-}
-
 test "deleting a root frees its list at once, and deleting it again frees nothing" {
   sim.allow_panics(1)
   var memory = Memory(10, 2)
-  memory.set_root(0, memory.list_of([1, 2, 3]))
+  memory.set_root(0, list_of(edit memory, [1, 2, 3]))
   expect memory.delete(0) == 3
   expect memory.root(0) == :nil and memory.free_count() == 10
 
@@ -313,40 +261,37 @@ test "deleting a root frees its list at once, and deleting it again frees nothin
 
 test "a delete leaves a copy and a loose part alone" {
   var memory = Memory(10, 2)
-  memory.set_root(0, memory.list_of([1, 2, 3]))
+  memory.set_root(0, list_of(edit memory, [1, 2, 3]))
   memory.set_root(1, memory.copy(memory.root(0)))
-  loose = memory.list_of([9])
+  loose = list_of(edit memory, [9])
   expect memory.delete(0) == 3 and memory.free_count() == 6
-  expect memory.numbers(memory.root(1)) == [1, 2, 3] and memory.numbers(loose) == [9]
-  expect memory.next_places(4) == [0, 1, 2, 7]
+  expect numbers(memory, memory.root(1)) == [1, 2, 3] and numbers(memory, loose) == [9]
+  expect next_places(edit memory, 4) == [0, 1, 2, 7]
 }
 
 test "after a delete, copies and new cells still take the lowest free cells" {
   var memory = Memory(8, 2)
-  _ = memory.list_of([0])
-  rest = memory.list_of([2])
-  memory.set_root(1, memory.list_of([5]))
+  _ = list_of(edit memory, [0])
+  rest = list_of(edit memory, [2])
+  memory.set_root(1, list_of(edit memory, [5]))
   memory.set_root(0, :cell(memory.cons(:number(1), rest)))
-  _ = memory.list_of([0])
+  _ = list_of(edit memory, [0])
   expect memory.delete(0) == 2 and memory.free_count() == 5
-  expect memory.places(memory.copy(memory.root(1))) == [1]
-  expect memory.next_places(2) == [3, 5]
+  twin = memory.copy(memory.root(1))
+  expect places(memory, twin) == [1]
+  expect next_places(edit memory, 2) == [3, 5]
 }
 
 test "a delete counts a looped cell once, and works with memory full" {
   var memory = Memory(3, 2)
-  a = memory.cons(:number(1), :nil)
-  c = memory.cons(:nil, :cell(a))
-  b = memory.cons(:cell(a), :cell(c))
-  memory.set_tail(a, :cell(b))
-  memory.set_head(c, :cell(c))
+  (_, b, _) = helpers.three_looped_cells(edit memory)
   memory.set_root(1, :cell(b))
   expect memory.delete(1) == 3 and memory.free_count() == 3
 }
 
 test "a delete counts a cell that the list reaches in several ways once" {
   var memory = Memory(30, 2)
-  memory.set_root(0, memory.doubled_list())
+  memory.set_root(0, helpers.doubled_list(edit memory))
   expect memory.delete(0) == 30 and memory.free_count() == 30
 }
 
@@ -365,32 +310,32 @@ test "deleting a number frees nothing, and a root that's out of range can't be d
 
 test "a list that two roots hold is freed only when the second is deleted" {
   var memory = Memory(3, 2)
-  memory.set_root(0, memory.list_of([1, 2, 3]))
+  memory.set_root(0, list_of(edit memory, [1, 2, 3]))
   memory.set_root(1, memory.root(0))
   first = each(0, 1)
   expect memory.delete(first) == 0 and memory.root(first) == :nil
-  expect memory.numbers(memory.root(1 - first)) == [1, 2, 3]
+  expect numbers(memory, memory.root(1 - first)) == [1, 2, 3]
   expect memory.delete(1 - first) == 3
 }
 
 test "a delete keeps the part of its list that another list shares, rooted or not" {
   var memory = Memory(4, 2)
-  rest = memory.list_of([2, 3])
+  rest = list_of(edit memory, [2, 3])
   memory.set_root(0, :cell(memory.cons(:number(1), rest)))
   other = Value.cell(memory.cons(:number(9), rest))
   is_rooted = each(true, false)
   if is_rooted { memory.set_root(1, other) }
 
-  expect memory.delete(0) == 1 and memory.next_places(1) == [2]
-  expect memory.numbers(other) == [9, 2, 3]
+  expect memory.delete(0) == 1 and next_places(edit memory, 1) == [2]
+  expect numbers(memory, other) == [9, 2, 3]
   memory.collect()
   expect memory.free_count() == if is_rooted { 1 } else { 4 }
 }
 
 test "a link to any cell of a ring keeps all of it from a delete" {
   var memory = Memory(4, 1)
-  memory.set_root(0, memory.list_of([1, 2, 3]))
-  ring = memory.spine(memory.root(0))
+  memory.set_root(0, list_of(edit memory, [1, 2, 3]))
+  ring = spine(memory, memory.root(0))
   memory.set_tail(ring[2], memory.root(0))
   _ = memory.cons(:cell(ring[each(0..3)]), :nil)
 
@@ -401,7 +346,7 @@ test "a link to any cell of a ring keeps all of it from a delete" {
 
 test "a dropped first item keeps the rest of its list from a delete, until it's collected" {
   var memory = Memory(6, 2)
-  memory.set_root(0, memory.list_of([1, 2, 3]))
+  memory.set_root(0, list_of(edit memory, [1, 2, 3]))
   memory.set_root(0, memory.tail(cell_of(memory.root(0))))
   expect memory.size(memory.root(0)) == 2
 
@@ -418,43 +363,44 @@ test "a dropped first item keeps the rest of its list from a delete, until it's 
 
 test "an item that was cut out keeps the items after it from a delete" {
   var memory = Memory(8, 2)
-  memory.set_root(0, memory.list_of([1, 2, 3, 4, 5]))
+  memory.set_root(0, list_of(edit memory, [1, 2, 3, 4, 5]))
   memory.set_tail(Cell { index: 3 }, :cell(Cell { index: 1 }))
   expect memory.size(memory.root(0)) == 4
   expect memory.delete(0) == 2 and memory.free_count() == 5
-  expect memory.numbers(:cell(Cell { index: 2 })) == [3, 4, 5] and memory.next_places(1) == [3]
+  expect numbers(memory, :cell(Cell { index: 2 })) == [3, 4, 5]
+    and next_places(edit memory, 1) == [3]
 }
 
 test "a deleted cell's name comes to mean the next cell in its place" {
   var memory = Memory(10, 2)
-  memory.set_root(0, memory.list_of([1, 2, 3]))
+  memory.set_root(0, list_of(edit memory, [1, 2, 3]))
   name = cell_of(memory.tail(cell_of(memory.root(0))))
   _ = memory.delete(0)
   expect name.index == 1 and not memory.is_in_use(name)
 
-  _ = memory.list_of([9, 8])
+  _ = list_of(edit memory, [9, 8])
   expect memory.is_in_use(name) and memory.head(name) == :number(9)
 }
 
 test "a delete makes room for a copy that had failed" {
   var memory = Memory(5, 2)
-  memory.set_root(0, memory.list_of([1, 2]))
-  memory.set_root(1, memory.list_of([3, 4]))
+  memory.set_root(0, list_of(edit memory, [1, 2]))
+  memory.set_root(1, list_of(edit memory, [3, 4]))
   expect memory.copy(memory.root(0)) fails OutOfCells {}
   expect memory.free_count() == 1 and memory.delete(1) == 2
 
   twin = memory.copy(memory.root(0))
-  expect memory.places(twin) == [2, 3] and memory.numbers(twin) == [1, 2]
+  expect places(memory, twin) == [2, 3] and numbers(memory, twin) == [1, 2]
   expect memory.free_count() == 1
 }
 
 test "a number doesn't keep the cell that has the same index from a delete" {
   var memory = Memory(2, 2)
-  memory.set_root(0, memory.list_of([5]))
+  memory.set_root(0, list_of(edit memory, [5]))
   memory.set_root(1, :number(0))
   loose = memory.cons(:number(0), :number(0))
   expect memory.delete(0) == 1 and memory.free_count() == 1
-  expect memory.root(1) == :number(0) and memory.contents(loose) == (:number(0), :number(0))
+  expect memory.root(1) == :number(0) and contents(memory, loose) == (:number(0), :number(0))
 }
 
 type Use =
@@ -590,7 +536,7 @@ fn copy_in_both(edit memory: Memory, edit model: Model, value: Value) {
   new_cells = matched_twins(memory, model, value, twin).values().sorted_by(cell => cell.index)
   all_cells = List.filled_by(model.size, index => Cell { index: u32(index) })
   expect new_cells == all_cells.filter(cell => not model.cells.has(cell)).first_items(size)
-  for cell in new_cells { model.cells[cell] = memory.contents(cell) }
+  for cell in new_cells { model.cells[cell] = contents(memory, cell) }
 }
 
 // All the list's cells are to go, and then any that something which stays links to is spared, until
@@ -625,7 +571,7 @@ fn expect_agreement(memory: Memory, model: Model) {
     expect memory.is_in_use(cell) == model.cells.has(cell)
   }
 
-  for cell, contents in model.cells { expect memory.contents(cell) == contents }
+  for cell, held in model.cells { expect contents(memory, cell) == held }
 }
 
 fn step_in_both(edit memory: Memory, edit model: Model, edit rng: random.Rng) {
@@ -737,7 +683,7 @@ fn check_deleting(heap: [(Value, Value)], other: Value) {
   delete_in_both(edit memory, edit model, 0)
   expect_agreement(memory, model)
   free = List.filled_by(size, i => i).filter(i => not model.cells.has(Cell { index: u32(i) }))
-  expect memory.next_places(free.size) == free
+  expect next_places(edit memory, free.size) == free
 }
 
 test "every heap of up to three cells is deleted from rightly, whatever another root holds" {
