@@ -1,8 +1,9 @@
-import random
 import sim
 import tasks
 import ./tests/helpers { cell_of, contents, list_of, next_places, numbers, places, spine }
-import ./tests/plain
+
+// Only this module can name a cell by its index, so the other test files call this.
+pub fn cell_at(index: Int) -> Cell { Cell { index: u32(index) } }
 
 test "a new memory is all free, and its roots hold nil" {
   memory = Memory(3, 2)
@@ -454,265 +455,6 @@ test "a root that's out of range can't be read or written" {
     var changed = copy memory
     changed.set_root(2, :nil)
   }) fails tasks.StopReport(_)
-}
-
-// The model has the head and tail of each cell that's in use, by its index.
-type Model { size: Int, cells: Map<Cell, (Value, Value)>, roots: List<Value> }
-
-fn indexes(values: [Value]) -> List<Int> {
-  values.filter_map(value => if value is :cell(cell) { some(Int(cell.index)) } else { none })
-}
-
-fn Model.reachable(self, values: [Value]) -> List<Bool> {
-  var links = List.filled(@size, List<Int>())
-  for cell, (head, tail) in @cells { links[cell.index] = indexes([head, tail]) }
-  plain.reachable(links, indexes(values))
-}
-
-fn Model.collect(edit self, also_kept: [Value]) {
-  is_live = @reachable(@roots + also_kept)
-  @cells.retain((cell, _) => is_live[cell.index])
-}
-
-fn Model.size_of(self, value: Value) -> Int { @reachable([value]).count(is_reached => is_reached) }
-
-fn Model.any_cell(self, edit rng: random.Rng) -> Cell? { rng.choice(@cells.keys()) }
-
-fn Model.any_value(self, edit rng: random.Rng) -> Value {
-  if rng.chance(0.7) and @any_cell(edit rng) is some(cell) { return :cell(cell) }
-  if rng.chance(0.5) { :nil } else { :number(rng.between(min_number, max_number)) }
-}
-
-fn cons_in_both(edit memory: Memory, edit model: Model, head: Value, tail: Value) {
-  if model.cells.size == model.size { model.collect([head, tail]) }
-  if model.cells.size == model.size {
-    expect memory.cons(head, tail) fails OutOfCells {}
-    return
-  }
-
-  cell = memory.cons(head, tail)
-  expect not model.cells.has(cell)
-  model.cells[cell] = (head, tail)
-}
-
-fn reserve_in_both(edit memory: Memory, edit model: Model, count: Size) {
-  if model.cells.size + count > model.size { model.collect([]) }
-  if model.cells.size + count > model.size {
-    expect memory.reserve(count) fails OutOfCells {}
-  } else {
-    expect memory.reserve(count) succeeds
-  }
-}
-
-// Reads the original in the model and the copy in the memory side by side, with a stack, and
-// returns each original cell's twin. They have to agree at every link, however a cell is reached.
-fn matched_twins(memory: Memory, model: Model, original: Value, twin: Value) -> Map<Cell, Cell> {
-  var twins = Map<Cell, Cell>(), stack: List<(Value, Value)> = [(original, twin)]
-  while stack.pop() is some((from, to)) {
-    if from is not :cell(_) {
-      expect to == from
-    } else if twins.get(cell_of(from)) is some(known) {
-      expect to == :cell(known)
-    } else {
-      twins[cell_of(from)] = cell_of(to)
-      (head, tail) = model.cells[cell_of(from)]
-      stack.push((head, memory.head(cell_of(to))))
-      stack.push((tail, memory.tail(cell_of(to))))
-    }
-  }
-
-  twins
-}
-
-fn copy_in_both(edit memory: Memory, edit model: Model, value: Value) {
-  size = model.size_of(value)
-  if model.cells.size + size > model.size { model.collect([value]) }
-  if model.cells.size + size > model.size {
-    expect memory.copy(value) fails OutOfCells {}
-    return
-  }
-
-  twin = memory.copy(value)
-  new_cells = matched_twins(memory, model, value, twin).values().sorted_by(cell => cell.index)
-  all_cells = List.filled_by(model.size, index => Cell { index: u32(index) })
-  expect new_cells == all_cells.filter(cell => not model.cells.has(cell)).first_items(size)
-  for cell in new_cells { model.cells[cell] = contents(memory, cell) }
-}
-
-// All the list's cells are to go, and then any that something which stays links to is spared, until
-// there are no more of those.
-fn Model.delete(edit self, slot: Size) -> Int {
-  var is_going = @reachable([@roots[slot]])
-  @roots[slot] = :nil
-  loop {
-    var held = copy @roots
-    for cell, (head, tail) in @cells {
-      if not is_going[cell.index] { held.extend([head, tail]) }
-    }
-
-    spared = indexes(held).filter(index => is_going[index])
-    if spared.is_empty() { break }
-    for index in spared { is_going[index] = false }
-  }
-
-  @cells.retain((cell, _) => not is_going[cell.index])
-  is_going.count(goes => goes)
-}
-
-fn delete_in_both(edit memory: Memory, edit model: Model, slot: Size) {
-  expect memory.delete(slot) == model.delete(slot)
-}
-
-fn expect_agreement(memory: Memory, model: Model) {
-  expect memory.free_count() == model.size - model.cells.size
-  for slot, value in model.roots { expect memory.root(slot) == value }
-  for index in 0..model.size {
-    cell = Cell { index: u32(index) }
-    expect memory.is_in_use(cell) == model.cells.has(cell)
-  }
-
-  for cell, held in model.cells { expect contents(memory, cell) == held }
-}
-
-fn step_in_both(edit memory: Memory, edit model: Model, edit rng: random.Rng) {
-  value = model.any_value(edit rng)
-  match rng.below(20) {
-    0 => {
-      memory.collect()
-      model.collect([])
-    }
-    1..=2 => {
-      slot = rng.below(model.roots.size)
-      memory.set_root(slot, value)
-      model.roots[slot] = value
-    }
-    3..=4 => if model.any_cell(edit rng) is some(cell) {
-      memory.set_head(cell, value)
-      model.cells[cell].0 = value
-    }
-    5..=6 => if model.any_cell(edit rng) is some(cell) {
-      memory.set_tail(cell, value)
-      model.cells[cell].1 = value
-    }
-    7 => reserve_in_both(edit memory, edit model, rng.below(6))
-    8 => expect memory.size(value) == model.size_of(value)
-    9..=10 => copy_in_both(edit memory, edit model, value)
-    11 => delete_in_both(edit memory, edit model, rng.below(model.roots.size))
-    else => cons_in_both(edit memory, edit model, value, model.any_value(edit rng))
-  }
-}
-
-type SmallCount = Int where 0 <= it <= 24
-
-test "a memory agrees with a plain model after every step" (seed: u64, size: SmallCount) {
-  var rng = random.new(seed), memory = Memory(size, 3)
-  var model = Model { size, cells: Map(), roots: [:nil, :nil, :nil] }
-  for _ in 0..200 {
-    step_in_both(edit memory, edit model, edit rng)
-    expect_agreement(memory, model)
-  }
-}
-
-// The cell at a position of a heap. They're spread out, so that no two free cells are neighbors.
-fn spread_cell(position: Int) -> Cell { Cell { index: u32(2 * position + 1) } }
-
-// Copies from the first of some cells, given their heads and tails. The rest of the memory is
-// garbage.
-fn check_copying(heap: [(Value, Value)]) {
-  size = 2 * heap.size
-  var memory = Memory(size, 1), model = Model { size, cells: Map(), roots: [:nil] }
-  for _ in 0..size { cons_in_both(edit memory, edit model, :nil, :nil) }
-  for position, (head, tail) in heap {
-    memory.set_head(spread_cell(position), head)
-    memory.set_tail(spread_cell(position), tail)
-    model.cells[spread_cell(position)] = (head, tail)
-  }
-
-  copy_in_both(edit memory, edit model, :cell(spread_cell(0)))
-  expect_agreement(memory, model)
-}
-
-// Each word links to the position that `target` picks for it, or past the last, holds its own
-// number.
-fn heap_of(size: Int, target: fn(Int) -> Int) -> List<(Value, Value)> {
-  words = List.filled_by(2 * size, place => {
-    position = target(place)
-    if position < size { Value.cell(spread_cell(position)) } else { Value.number(place) }
-  })
-
-  List.filled_by(size, i => (words[2 * i], words[2 * i + 1]))
-}
-
-test "every heap of up to four cells is copied rightly" {
-  set_time_limit(120s)
-  for size in 1..=4 {
-    for code in 0..(size + 1).pow(2 * size) {
-      check_copying(heap_of(size, place => code / (size + 1).pow(place) % (size + 1)))
-    }
-  }
-}
-
-test "a random heap is copied rightly" (seed: u64, size: u8) {
-  var rng = random.new(seed)
-  cell_count = 4 * Int(size) + 1
-  choices = cell_count + rng.below(cell_count)
-  check_copying(heap_of(cell_count, _ => rng.below(choices)))
-}
-
-// Deletes a root that holds the first of some cells, while another root holds `other`. The rest of
-// the memory is free, and the cells that come off the free list afterward are checked too.
-fn check_deleting(heap: [(Value, Value)], other: Value) {
-  size = 2 * heap.size
-  var memory = Memory(size, 2)
-  var model = Model { size, cells: Map(), roots: [:cell(spread_cell(0)), other] }
-
-  // A list of the cells in between is deleted first, which leaves those free.
-  for _ in heap {
-    memory.set_root(0, :cell(memory.cons(:nil, memory.root(0))))
-    _ = memory.cons(:nil, :nil)
-  }
-
-  expect memory.delete(0) == heap.size
-  for slot, value in model.roots { memory.set_root(slot, value) }
-  for position, (head, tail) in heap {
-    memory.set_head(spread_cell(position), head)
-    memory.set_tail(spread_cell(position), tail)
-    model.cells[spread_cell(position)] = (head, tail)
-  }
-
-  delete_in_both(edit memory, edit model, 0)
-  expect_agreement(memory, model)
-  free = List.filled_by(size, i => i).filter(i => not model.cells.has(Cell { index: u32(i) }))
-  expect next_places(edit memory, free.size) == free
-}
-
-test "every heap of up to three cells is deleted from rightly, whatever another root holds" {
-  for size in 1..=3 {
-    for code in 0..(size + 1).pow(2 * size) {
-      heap = heap_of(size, place => code / (size + 1).pow(place) % (size + 1))
-      check_deleting(heap, :nil)
-      for position in 0..size { check_deleting(heap, :cell(spread_cell(position))) }
-    }
-  }
-}
-
-test "every heap of four cells is deleted from rightly" {
-  set_time_limit(120s)
-  for code in 0..5.pow(8) {
-    check_deleting(heap_of(4, place => code / 5.pow(place) % 5), :nil)
-  }
-}
-
-// Links mostly lead a short way up, since in a tangle the cells outside would keep nearly all.
-test "a random heap is deleted from rightly" (seed: u64, size: u8) {
-  var rng = random.new(seed)
-  cell_count = 4 * Int(size) + 1
-  stray_chance = rng.float().powi(3)
-  heap = heap_of(cell_count, place => {
-    if rng.chance(stray_chance) { rng.below(2 * cell_count) } else { place / 2 + 1 + rng.below(2) }
-  })
-
-  check_deleting(heap, each(Value.nil, :cell(spread_cell(rng.below(cell_count)))))
 }
 
 // `never allocates` would let a Memory set a marking stack aside when it's made, but this wouldn't.
