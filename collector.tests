@@ -1,6 +1,7 @@
 import random
 import ./layout { number_word }
 import ./tests/plain
+import ./tests/small_heaps
 
 fn cell(head: u32, tail: u32) -> Links { Links { head, tail } }
 
@@ -48,19 +49,16 @@ test "a root that isn't a link marks nothing" {
   expect cells == [cell(0, 0)]
 }
 
-// The digits of `code`, in base `size + 1`, are the heap's words. The highest digit stands for nil.
+// A word that isn't a link is nil.
 fn numbered_heap(size: Int, code: Int) -> List<Links> {
-  words = List.filled_by(2 * size, place => {
-    digit = code / (size + 1).pow(place) % (size + 1)
-    if digit == size { nil } else { u32(digit) }
-  })
-
+  words =
+    small_heaps.targets(size, code).map(target => if target < size { u32(target) } else { nil })
   List.filled_by(size, i => cell(words[2 * i], words[2 * i + 1]))
 }
 
 test "every heap of up to three cells is marked rightly, from every two roots" {
   for size in 1..=3 {
-    for code in 0..(size + 1).pow(2 * size) {
+    for code in 0..small_heaps.count(size) {
       cells = numbered_heap(size, code)
       for first in 0..size {
         for second in 0..size { check_marking(cells, [u32(first), u32(second)]) }
@@ -72,7 +70,7 @@ test "every heap of up to three cells is marked rightly, from every two roots" {
 // Any other root is the same as this one with the cells renumbered.
 test "every heap of four cells is marked rightly" {
   set_time_limit(120s)
-  for code in 0..5.pow(8) { check_marking(numbered_heap(4, code), [0]) }
+  for code in 0..small_heaps.count(4) { check_marking(numbered_heap(4, code), [0]) }
 }
 
 fn random_word(edit rng: random.Rng, size: Int, link_chance: F64) -> u32 {
@@ -103,7 +101,7 @@ test "a random heap is marked rightly" (seed: u64, size: u8) {
 test "every heap of up to four cells is counted rightly" {
   set_time_limit(120s)
   for size in 1..=4 {
-    for code in 0..(size + 1).pow(2 * size) { check_counting(numbered_heap(size, code), 0) }
+    for code in 0..small_heaps.count(size) { check_counting(numbered_heap(size, code), 0) }
   }
 }
 
