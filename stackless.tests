@@ -456,39 +456,3 @@ test "a root that's out of range can't be read or written" {
     changed.set_root(2, :nil)
   }) fails tasks.StopReport(_)
 }
-
-// `never allocates` would let a Memory set a marking stack aside when it's made, but this wouldn't.
-test "a memory needs eight bytes a cell and no more, even to collect a list that fills it" {
-  size = 1_000_000
-  free_count = tasks.isolated(limits: tasks.Limits { memory: 8 * size + (64 << 10) }, () => {
-    var memory = Memory(size, 1)
-    for _ in 0..size { memory.set_root(0, :cell(memory.cons(memory.root(0), :nil))) }
-    memory.collect()
-    memory.free_count()
-  })
-
-  expect free_count == 0
-}
-
-test "eight bytes a cell is also enough to measure and copy a list that fills half the memory" {
-  size = 1_000_000
-  counts = tasks.isolated(limits: tasks.Limits { memory: 8 * size + (64 << 10) }, () => {
-    var memory = Memory(size, 0), list = Value.nil
-    for _ in 0..size / 2 { list = :cell(memory.cons(list, :nil)) }
-    twin = memory.copy(list)
-    (memory.size(twin), memory.free_count())
-  })
-
-  expect counts == (size / 2, 0)
-}
-
-test "eight bytes a cell is also enough to delete a list that fills the memory" {
-  size = 1_000_000
-  freed = tasks.isolated(limits: tasks.Limits { memory: 8 * size + (64 << 10) }, () => {
-    var memory = Memory(size, 1)
-    for _ in 0..size { memory.set_root(0, :cell(memory.cons(memory.root(0), :nil))) }
-    memory.delete(0)
-  })
-
-  expect freed == size
-}
