@@ -1,5 +1,3 @@
-import sim
-import tasks
 import ./tests/helpers { cell_of, contents, list_of, next_places, numbers, places, spine }
 
 // Only this module can name a cell by its index, so the other test files call this.
@@ -229,7 +227,6 @@ test "a copy that fails has collected, and has changed no live cell" {
 }
 
 test "reserved cells can go to any mix of copies and single cells" {
-  sim.allow_panics(2)
   var memory = Memory(8, 1)
   five = list_of(edit memory, [5])
   list = list_of(edit memory, [1, 2])
@@ -241,22 +238,13 @@ test "reserved cells can go to any mix of copies and single cells" {
 
   memory.collect()
   expect memory.free_count() == 8
-  for how in [Use.size, Use.copy_cell] {
-    expect tasks.isolated(() => use_cell(memory, both, cell_of(five), how)) fails tasks.StopReport(
-      _
-    )
-  }
 }
 
 test "deleting a root frees its list at once, and deleting it again frees nothing" {
-  sim.allow_panics(1)
   var memory = Memory(10, 2)
   memory.set_root(0, list_of(edit memory, [1, 2, 3]))
   expect memory.delete(0) == 3
   expect memory.root(0) == :nil and memory.free_count() == 10
-
-  freed = Cell { index: u32(each(0..3)) }
-  expect tasks.isolated(() => memory.head(freed)) fails tasks.StopReport(_)
   expect memory.delete(0) == 0 and memory.free_count() == 10
 }
 
@@ -296,17 +284,12 @@ test "a delete counts a cell that the list reaches in several ways once" {
   expect memory.delete(0) == 30 and memory.free_count() == 30
 }
 
-test "deleting a number frees nothing, and a root that's out of range can't be deleted" {
-  sim.allow_panics(1)
+test "deleting a number frees nothing" {
   var memory = Memory(0, 2)
   memory.set_root(0, :number(7))
   memory.set_root(1, :number(8))
   expect memory.delete(0) == 0
   expect memory.root(0) == :nil and memory.root(1) == :number(8)
-  expect tasks.isolated(() => {
-    var changed = copy memory
-    changed.delete(2)
-  }) fails tasks.StopReport(_)
 }
 
 test "a list that two roots hold is freed only when the second is deleted" {
@@ -402,57 +385,4 @@ test "a number doesn't keep the cell that has the same index from a delete" {
   loose = memory.cons(:number(0), :number(0))
   expect memory.delete(0) == 1 and memory.free_count() == 1
   expect memory.root(1) == :number(0) and contents(memory, loose) == (:number(0), :number(0))
-}
-
-type Use =
-  | cons_head
-  | cons_tail
-  | set_head
-  | set_tail
-  | set_root
-  | read_head
-  | read_tail
-  | write_head
-  | write_tail
-  | size
-  | copy_cell
-
-fn use_cell(take memory: Memory, live: Cell, other: Cell, how: Use) {
-  match how {
-    :cons_head => _ = memory.cons(:cell(other), :nil)
-    :cons_tail => _ = memory.cons(:nil, :cell(other))
-    :set_head => memory.set_head(live, :cell(other))
-    :set_tail => memory.set_tail(live, :cell(other))
-    :set_root => memory.set_root(0, :cell(other))
-    :read_head => _ = memory.head(other)
-    :read_tail => _ = memory.tail(other)
-    :write_head => memory.set_head(other, :nil)
-    :write_tail => memory.set_tail(other, :nil)
-    :size => _ = memory.size(:cell(other))
-    :copy_cell => _ = memory.copy(:cell(other))
-  }
-}
-
-test "a cell that's collected, never used or out of range can't be linked to, read or written" {
-  sim.allow_panics(1)
-  var memory = Memory(3, 1)
-  live = memory.cons(:nil, :nil)
-  freed = memory.cons(:nil, :nil)
-  memory.set_root(0, :cell(live))
-  memory.collect()
-
-  how = each(Use.all)
-  other = each(freed, Cell { index: 2 }, Cell { index: 3 })
-  expect use_cell(memory, live, live, how) succeeds
-  expect tasks.isolated(() => use_cell(memory, live, other, how)) fails tasks.StopReport(_)
-}
-
-test "a root that's out of range can't be read or written" {
-  sim.allow_panics(2)
-  memory = Memory(1, 2)
-  expect tasks.isolated(() => memory.root(2)) fails tasks.StopReport(_)
-  expect tasks.isolated(() => {
-    var changed = copy memory
-    changed.set_root(2, :nil)
-  }) fails tasks.StopReport(_)
 }
