@@ -1,6 +1,6 @@
-// Times a collection, a size, a copy and a delete of each awkward shape of list, and checks every
-// link afterward. A list has half a million cells and then five million, unless an argument gives
-// another number.
+// Times a collection, allocation, a size, a copy and a delete with each awkward shape of list, and
+// checks every link afterward. A list has half a million cells and then five million, unless an
+// argument gives another number.
 import random
 import stackless { Cell, Memory, Value }
 
@@ -12,8 +12,8 @@ const root_count = 100_000
 // It's ten seconds for five million cells. A busy machine could miss a limit of less than a second.
 fn time_limit(size: Int) -> Duration { max(1s, 2us * size) }
 
-// A copy takes four walks to a collection's one, and a delete up to two, which tells when each step
-// misses the cache.
+// The limit for a size, a copy or a delete. Each walks a list up to four times, where a collection
+// walks it once. Only a scattered list needs more time for that, as every step misses the cache.
 fn longer_limit(shape: Shape, size: Int) -> Duration {
   time_limit(size) * if shape is :scattered { 3 } else { 1 }
 }
@@ -100,28 +100,6 @@ fn build(shape: Shape, size: Int, garbage_size: Int) -> (Memory, List<Cell>) {
   (memory, cells)
 }
 
-// Times a collection, and then fills the memory with garbage again.
-fn measure(edit memory: Memory, shape: Shape, rooting: Rooting, cells: [Cell]) {
-  size = cells.size
-  for slot in 0..root_count { memory.set_root(slot, root_value(rooting, slot, cells)) }
-  start = Clock.monotonic()
-  memory.collect()
-  collected = Clock.monotonic()
-
-  Console.print("{size} {shape.name}, {rooting.name} roots: {(collected - start).ms()} ms")
-  if collected - start > time_limit(size) { fail Harm.slow_collection(shape) }
-  if memory.free_count() != size / 2 { fail Harm.wrong_cells_freed(shape) }
-
-  // If any of these were a live cell, its links would change.
-  for _ in 0..size / 2 {
-    memory.reserve(1)
-    _ = memory.cons(:nil, :nil)
-    if Clock.monotonic() - collected > time_limit(size) { fail Harm.slow_allocation(shape) }
-  }
-
-  if not has_shape(memory, shape, cells) { fail Harm.changed_link(shape) }
-}
-
 fn has_shape(memory: Memory, shape: Shape, cells: [Cell]) -> Bool {
   for position, cell in cells {
     links = plan(shape, position, cells.size)
@@ -133,76 +111,65 @@ fn has_shape(memory: Memory, shape: Shape, cells: [Cell]) -> Bool {
   true
 }
 
-// Times a size in a full memory, and then a copy that takes every cell that the garbage had.
-fn measure_copy(shape: Shape, size: Int) {
-  var (memory, cells) = build(shape, size, garbage_size: size)
-  original = Value.cell(cells[0])
-  memory.set_root(0, original)
-  size_start = Clock.monotonic()
-  if memory.size(original) != size { fail Harm.wrong_size(shape) }
-  size_time = Clock.monotonic() - size_start
-
+// Times a collection that keeps the list, and frees all the garbage.
+fn time_collection(edit memory: Memory, shape: Shape, rooting: Rooting, cells: [Cell]) {
+  size = cells.size
+  for slot in 0..root_count { memory.set_root(slot, root_value(rooting, slot, cells)) }
+  start = Clock.monotonic()
   memory.collect()
-  copy_start = Clock.monotonic()
-  twin = memory.copy(original)
-  copy_time = Clock.monotonic() - copy_start
+  time = Clock.monotonic() - start
 
-  Console.print("{size} {shape.name}, size: {size_time.ms()} ms, copy: {copy_time.ms()} ms")
+  Console.print("{size} {shape.name}, {rooting.name} roots: {time.ms()} ms")
+  if time > time_limit(size) { fail Harm.slow_collection(shape) }
+  if memory.free_count() != memory.cell_count() - size { fail Harm.wrong_cells_freed(shape) }
+}
 
-  limit = longer_limit(shape, size)
-  if size_time > limit { fail Harm.slow_size(shape) }
-  if copy_time > limit { fail Harm.slow_copy(shape) }
+// Times reserving and handing out every free cell, one at a time, which fills the memory with
+// garbage again.
+fn time_allocation(edit memory: Memory, shape: Shape, cells: [Cell]) {
+  free_count = memory.free_count()
+  start = Clock.monotonic()
+  for _ in 0..free_count {
+    memory.reserve(1)
+    _ = memory.cons(:nil, :nil)
+    if Clock.monotonic() - start > time_limit(cells.size) { fail Harm.slow_allocation(shape) }
+  }
+
+  // If any of those had been a live cell, its links would have changed.
+  if not has_shape(memory, shape, cells) { fail Harm.changed_link(shape) }
+}
+
+// Times a size of the list in root 0.
+fn time_size(edit memory: Memory, shape: Shape, size: Int) {
+  start = Clock.monotonic()
+  counted = memory.size(memory.root(0))
+  time = Clock.monotonic() - start
+
+  Console.print("{size} {shape.name}, size: {time.ms()} ms")
+  if time > longer_limit(shape, size) { fail Harm.slow_size(shape) }
+  if counted != size { fail Harm.wrong_size(shape) }
+}
+
+// Times a copy of the list in root 0, which has to take every free cell. Returns the copy's cells.
+fn time_copy(edit memory: Memory, shape: Shape, cells: [Cell]) -> List<Cell> {
+  size = cells.size
+  start = Clock.monotonic()
+  twin = memory.copy(memory.root(0))
+  time = Clock.monotonic() - start
+
+  Console.print("{size} {shape.name}, copy: {time.ms()} ms")
+  if time > longer_limit(shape, size) { fail Harm.slow_copy(shape) }
   if not has_shape(memory, shape, cells) { fail Harm.changed_link(shape) }
 
   twins = cells_by_position(memory, shape, size, twin) else fail Harm.wrong_copy(shape)
   if not has_shape(memory, shape, twins) or memory.free_count() != 0 { fail Harm.wrong_copy(shape) }
-  measure_delete(memory, shape, cells, twins)
 
-  // If the two had a cell in common, the original would keep it.
-  memory.collect()
-  if twins.any(cell => memory.is_in_use(cell)) { fail Harm.wrong_copy(shape) }
-}
-
-// The memory is full, with a list in root 0 and its copy. Times two deletes of the list while
-// something else holds it, and then one of each when nothing does.
-fn measure_delete(take memory: Memory, shape: Shape, cells: [Cell], twins: [Cell]) {
-  size = cells.size
-  original = Value.cell(cells[0])
-  for slot in 1..root_count { memory.set_root(slot, root_value(:mixed, slot, cells)) }
-  rooted_time = timed_delete(edit memory, shape, slot: 0, expected: 0)
-  for slot in 1..root_count { memory.set_root(slot, :nil) }
-
-  // Now it's held by a link from the copy, which no root leads to.
-  last = twins[size - 1]
-  last_tail = memory.tail(last)
-  memory.set_tail(last, original)
-  memory.set_root(0, original)
-  linked_time = timed_delete(edit memory, shape, slot: 0, expected: 0)
-  memory.set_tail(last, last_tail)
-  if not has_shape(memory, shape, cells) { fail Harm.changed_link(shape) }
-
-  memory.set_root(0, original)
-  memory.set_root(1, :cell(twins[0]))
-  list_time = timed_delete(edit memory, shape, slot: 0, expected: size)
-  if not has_shape(memory, shape, twins) { fail Harm.changed_link(shape) }
-  twin_time = timed_delete(edit memory, shape, slot: 1, expected: size)
-
-  times = [rooted_time, linked_time, list_time, twin_time].map(time => "{time.ms()} ms")
-  Console.print("{size} {shape.name}, deletes: {times.join(", ")}")
-}
-
-fn timed_delete(edit memory: Memory, shape: Shape, slot: Size, expected: Size) -> Duration {
-  free_before = memory.free_count()
-  start = Clock.monotonic()
-  freed = memory.delete(slot)
-  time = Clock.monotonic() - start
-
-  if freed != expected or memory.free_count() != free_before + freed {
-    fail Harm.wrong_delete(shape)
-  }
-
-  if time > longer_limit(shape, memory.cell_count() / 2) { fail Harm.slow_delete(shape) }
-  time
+  // If the two had a cell in common, the original would keep it through a collection. That's tried
+  // in a spare memory, since the caller still needs the copy.
+  var spare = copy memory
+  spare.collect()
+  if twins.any(cell => spare.is_in_use(cell)) { fail Harm.wrong_copy(shape) }
+  twins
 }
 
 // Finds a list's cells from its first. In every shape, each is linked to from an earlier position.
@@ -219,6 +186,73 @@ fn cells_by_position(memory: Memory, shape: Shape, size: Int, list: Value) -> Li
   cells
 }
 
+// The memory is full, with a list in root 0 and its copy. Times two deletes of the list while
+// something else holds it, and then one of each when nothing does.
+fn time_deletes(edit memory: Memory, shape: Shape, cells: [Cell], twins: [Cell]) {
+  size = cells.size
+  original = Value.cell(cells[0])
+  for slot in 1..root_count { memory.set_root(slot, root_value(:mixed, slot, cells)) }
+  rooted_time = time_delete(edit memory, shape, size, slot: 0, expected: 0)
+  for slot in 1..root_count { memory.set_root(slot, :nil) }
+
+  // Now it's held by a link from the copy, which no root leads to.
+  last = twins[size - 1]
+  last_tail = memory.tail(last)
+  memory.set_tail(last, original)
+  memory.set_root(0, original)
+  linked_time = time_delete(edit memory, shape, size, slot: 0, expected: 0)
+  memory.set_tail(last, last_tail)
+  if not has_shape(memory, shape, cells) { fail Harm.changed_link(shape) }
+
+  memory.set_root(0, original)
+  memory.set_root(1, :cell(twins[0]))
+  list_time = time_delete(edit memory, shape, size, slot: 0, expected: size)
+  if not has_shape(memory, shape, twins) { fail Harm.changed_link(shape) }
+  twin_time = time_delete(edit memory, shape, size, slot: 1, expected: size)
+
+  times = [rooted_time, linked_time, list_time, twin_time].map(time => "{time.ms()} ms")
+  Console.print("{size} {shape.name}, deletes: {times.join(", ")}")
+}
+
+// Times one delete of a list of `size` cells, which has to free `expected` of them.
+fn time_delete(
+  edit memory: Memory,
+  shape: Shape,
+  size: Int,
+  slot: Size,
+  expected: Size,
+) -> Duration {
+  free_before = memory.free_count()
+  start = Clock.monotonic()
+  freed = memory.delete(slot)
+  time = Clock.monotonic() - start
+
+  if freed != expected or memory.free_count() != free_before + freed {
+    fail Harm.wrong_delete(shape)
+  }
+
+  if time > longer_limit(shape, size) { fail Harm.slow_delete(shape) }
+  time
+}
+
+fn run_collections(shape: Shape, size: Int) {
+  var (memory, cells) = build(shape, size, garbage_size: size / 2)
+  for rooting in Rooting.all {
+    time_collection(edit memory, shape, rooting, cells)
+    time_allocation(edit memory, shape, cells)
+  }
+}
+
+// The size and the deletes start with memory full, and the copy has only the cells that it needs.
+fn run_size_copy_and_deletes(shape: Shape, size: Int) {
+  var (memory, cells) = build(shape, size, garbage_size: size)
+  memory.set_root(0, :cell(cells[0]))
+  time_size(edit memory, shape, size)
+  memory.collect()
+  twins = time_copy(edit memory, shape, cells)
+  time_deletes(edit memory, shape, cells, twins)
+}
+
 fn main() -> u8 {
   sizes: List<Int> = match Env.args() {
     [] => default_sizes
@@ -228,12 +262,8 @@ fn main() -> u8 {
 
   for size in sizes {
     if not 1 <= size <= stackless.max_number { return usage() }
-    for shape in Shape.all {
-      var (memory, cells) = build(shape, size, garbage_size: size / 2)
-      for rooting in Rooting.all { measure(edit memory, shape, rooting, cells) }
-    }
-
-    for shape in Shape.all { measure_copy(shape, size) }
+    for shape in Shape.all { run_collections(shape, size) }
+    for shape in Shape.all { run_size_copy_and_deletes(shape, size) }
   }
 
   0
