@@ -1,8 +1,11 @@
 // Allocation and garbage collection for a pocket calculator's fixed array of two-link cells.
+//
+// This file has the calls, and terms.stet defines the words that their claims use. What makes a
+// value a copy is in twins.stet, and what keeps a cell from a delete is in sharing.stet.
 
 pub module
 
-part live, twins, sharing, proofs/collection, proofs/copying, proofs/deleting
+part terms, live, twins, sharing, proofs/collection, proofs/copying, proofs/deleting
 
 import ./collector { FreeList, is_free }
 import ./copier
@@ -45,11 +48,6 @@ pub type Memory { cells: List<Links>, roots: List<u32>, free: FreeList }
   // The free list has each free cell once and no other, and `free_count()` is how many there are.
   claim @free.matches(@cells)
 
-// The word is nil, a number or a link to a cell that's in use.
-spec fn is_storable(cells: [Links], word: u32) -> Bool {
-  word == nil or layout.is_number(word) or (word < cells.size and not is_free(cells[word]))
-}
-
 // Makes a memory whose cells are all free, and whose roots, numbered from 0, all hold nil.
 pub fn Memory.new(cell_count: CellCount, root_count: Size) -> Memory {
   claim result.cell_count() == cell_count and result.root_count() == root_count
@@ -75,46 +73,6 @@ pub fn Memory.is_in_use(self, cell: Cell) -> Bool {
 // Any value can be stored but a link to a free cell, which would be handed out while it was live.
 pub fn Memory.can_store(self, value: Value) -> Bool {
   if value is :cell(cell) { @is_in_use(cell) } else { true }
-}
-
-// Whether a plain search with a stack reaches the cell, from the roots or from one of these values.
-pub spec fn Memory.is_live(self, cell: Cell, also: [Value]) -> Bool {
-  cell.index < @cells.size and is_marked(@searched_cells(also)[cell.index])
-}
-
-// How many cells that search doesn't reach, so that they're either free or garbage.
-pub spec fn Memory.dead_count(self, also: [Value]) -> Int {
-  search.unmarked_count(@searched_cells(also))
-}
-
-// Whether the same search reaches the cell from this one value, and how many cells it reaches.
-pub spec fn Memory.leads_to(self, value: Value, cell: Cell) -> Bool {
-  search.reaches(@cells, to_word(value), cell.index)
-}
-
-pub spec fn Memory.reached_count(self, value: Value) -> Int {
-  search.reached_count(@cells, to_word(value))
-}
-
-spec fn Memory.searched_cells(self, also: [Value]) -> [Links] {
-  searched(@cells, also.map(value => to_word(value)) + @roots)
-}
-
-// Each cell that was live is still in use, and holds what it did.
-pub spec fn Memory.keeps_live_cells(self, before: Memory, also: [Value]) -> Bool {
-  @cells.size == before.cells.size and every cell: Cell {
-    if before.is_live(cell, also) {
-      @is_in_use(cell) and @cells[cell.index] == before.cells[cell.index]
-    }
-  }
-}
-
-// This is what a collection leaves: the same roots and live cells, and every other cell free.
-pub spec fn Memory.is_collected_from(self, before: Memory, also: [Value]) -> Bool {
-  @roots == before.roots
-    and @keeps_live_cells(before, also)
-    and @free_count() == before.dead_count(also)
-    and every cell: Cell { @is_in_use(cell) == before.is_live(cell, also) }
 }
 
 // Hands out a cell that holds these two values. If no cell is free it collects first, and that
@@ -359,7 +317,7 @@ pub fn Memory.delete(edit self, slot: Size) -> Size {
   }
 
   // Each cell that's left holds what it did. Memory's own claims say that none links to a free one.
-  claim (old self).keeps_cells_in_use(self)
+  claim @has_only_freed_cells(old self)
 
   // A list that nothing else links into is freed whole.
   claim if (old self).is_unshared(slot) { result == (old self).reached_count(value) }
@@ -456,10 +414,4 @@ fn to_word(value: Value) -> u32 {
 fn to_value(word: u32) -> Value {
   if word < max_cells { return :cell(Cell { index: word }) }
   if word == nil { :nil } else { :number(layout.word_number(word)) }
-}
-
-// Every other cell is bit for bit as it was.
-pub spec fn Memory.same_cells_but(self, before: Memory, cell: Cell) -> Bool {
-  @cells.size == before.cells.size
-    and every index, links in before.cells { index == cell.index or @cells[index] == links }
 }

@@ -57,10 +57,3 @@ pub spec fn Memory.took_lowest_cells(self, before: Memory, original: Value) -> B
     }
   }
 }
-
-// Each cell that was in use, whether or not it was live, is still in use and holds what it did.
-pub spec fn Memory.keeps_cells_in_use(self, before: Memory) -> Bool {
-  @cells.size == before.cells.size and every cell: Cell {
-    if before.is_in_use(cell) { @cells[cell.index] == before.cells[cell.index] }
-  }
-}
