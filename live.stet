@@ -24,12 +24,7 @@ pub proof fn all_within_reach_is_live(memory: Memory, also: [Value]) {
 pub proof fn nothing_out_of_reach_is_live(memory: Memory, also: [Value], group: [Cell]) {
   require every value in also { is_among(group, value) }
   require every slot in 0..memory.root_count() { is_among(group, memory.root(slot)) }
-  require every cell in group {
-    memory.is_in_use(cell)
-      and is_among(group, memory.head(cell))
-      and is_among(group, memory.tail(cell))
-  }
-
+  require memory.is_closed(group)
   claim every cell: Cell {
     if memory.is_live(cell, also) { group.has(cell) }
   }
@@ -61,12 +56,7 @@ pub proof fn leads_to_all_within_reach(memory: Memory, value: Value) {
 // lead out of.
 pub proof fn leads_to_nothing_out_of_reach(memory: Memory, value: Value, group: [Cell]) {
   require is_among(group, value)
-  require every cell in group {
-    memory.is_in_use(cell)
-      and is_among(group, memory.head(cell))
-      and is_among(group, memory.tail(cell))
-  }
-
+  require memory.is_closed(group)
   claim every cell: Cell {
     if memory.leads_to(value, cell) { group.has(cell) }
   }
@@ -83,6 +73,13 @@ pub spec fn Memory.is_part_of(self, part: Value, whole: Value) -> Bool {
 // The value is anything but a link to a cell that's dead.
 pub spec fn Memory.is_safe(self, value: Value, also: [Value]) -> Bool {
   if value is :cell(cell) { @is_live(cell, also) } else { true }
+}
+
+// The group's cells are in use, and no link leads out of it.
+pub spec fn Memory.is_closed(self, group: [Cell]) -> Bool {
+  every cell in group {
+    @is_in_use(cell) and is_among(group, @head(cell)) and is_among(group, @tail(cell))
+  }
 }
 
 // The value is anything but a link to a cell outside the group.

@@ -44,11 +44,7 @@ pub proof fn nothing_out_of_reach_is_held(memory: Memory, slot: Size, group: [Ce
     if memory.is_in_use(cell) and not memory.leads_to(memory.root(slot), cell) { group.has(cell) }
   }
 
-  require every cell in group {
-    memory.is_in_use(cell)
-      and is_among(group, memory.head(cell))
-      and is_among(group, memory.tail(cell))
-  }
+  require memory.is_closed(group)
 
   claim every cell: Cell {
     if memory.is_held_without(slot, cell) { group.has(cell) }

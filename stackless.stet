@@ -39,12 +39,10 @@ OutOfCells is Shown {
 pub type Memory { cells: List<Links>, roots: List<u32>, free: FreeList }
   where cells.size <= max_cells
   // Between calls, none of the collector's flags is set.
-  claim every cell in @cells { cell.head < flag and cell.tail < flag }
+  claim search.has_no_flags(@cells)
   // No root, and no cell that's in use, links to a free cell.
   claim every root in @roots { is_storable(@cells, root) }
-  claim every cell in @cells {
-    is_free(cell) or (is_storable(@cells, cell.head) and is_storable(@cells, cell.tail))
-  }
+  claim has_no_dangling_links(@cells)
   // The free list has each free cell once and no other, and `free_count()` is how many there are.
   claim @free.matches(@cells)
 

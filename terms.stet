@@ -6,6 +6,13 @@ spec fn is_storable(cells: [Links], word: u32) -> Bool {
   word == nil or layout.is_number(word) or (word < cells.size and not is_free(cells[word]))
 }
 
+// No cell that's in use links to a free one, or holds anything else that can't be stored.
+spec fn has_no_dangling_links(cells: [Links]) -> Bool {
+  every cell in cells {
+    is_free(cell) or (is_storable(cells, cell.head) and is_storable(cells, cell.tail))
+  }
+}
+
 // Whether a plain search with a stack reaches the cell, from the roots or from one of these values.
 pub spec fn Memory.is_live(self, cell: Cell, also: [Value]) -> Bool {
   cell.index < @cells.size and is_marked(@searched_cells(also)[cell.index])

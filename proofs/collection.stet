@@ -5,9 +5,7 @@ part of stackless
 // cell links to is marked too. So the sweep leaves no link dangling.
 proof fn marks_are_sound(cells: [Links], roots: [u32]) {
   require cells.size <= max_cells, every root in roots { is_storable(cells, root) }
-  require every cell in cells {
-    is_free(cell) or (is_storable(cells, cell.head) and is_storable(cells, cell.tail))
-  }
+  require has_no_dangling_links(cells)
 
   spec marked = searched(cells, roots)
   claim search.only_marks_added(cells, marked)

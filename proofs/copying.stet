@@ -30,11 +30,9 @@ proof fn collection_keeps_shape(before: Memory, after: Memory, value: Value) {
   search.ignores_the_rest(before.cells, after.cells, [to_word(value)])
 }
 
-// What a Memory claims of its cells: none has a flag, and none that's in use links to a free one.
+// What a Memory claims of its cells.
 spec fn are_sound(cells: [Links]) -> Bool {
-  search.has_no_flags(cells) and every cell in cells {
-    is_free(cell) or (is_storable(cells, cell.head) and is_storable(cells, cell.tail))
-  }
+  search.has_no_flags(cells) and has_no_dangling_links(cells)
 }
 
 proof fn duplicate_is_sound(
