@@ -32,6 +32,19 @@ spec fn is_next_free(cells: [Links], from: Int, word: u32) -> Bool {
     }
 }
 
+// Takes the lowest free cell off the list, stores the links in it, and returns its index.
+pub fn FreeList.hand_out(edit self, edit cells: [Links], links: Links) -> u32 {
+  proved require cells.size <= layout.max_cells, @matches(cells), @size > 0, not is_free(links)
+  claim never panics
+  claim result == old @first and cells == (old cells).with_item_at(result, links)
+  claim @matches(cells) and @size == old @size - 1 and @first > old @first
+
+  index = @first
+  self = FreeList { first: cells[index].tail, size: @size - 1 }
+  cells[index] = links
+  index
+}
+
 // Marks every unmarked cell that the root leads to. The root may be any word.
 pub fn mark(edit cells: [Links], root: u32) {
   proved require cells.size <= layout.max_cells, is_at_rest(cells)

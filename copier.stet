@@ -157,9 +157,7 @@ fn move_to_twin(edit cells: [Links], edit free: FreeList, cell: u32, way_back: u
       .with_item_at(old free.first, (old cells)[cell])
       .with_item_at(cell, Links { head: old free.first + flag, tail: way_back })
 
-  twin = free.first
-  free = FreeList { first: cells[twin].tail, size: free.size - 1 }
-  cells[twin] = cells[cell]
+  twin = free.hand_out(edit cells, cells[cell])
   cells[cell] = Links { head: twin + flag, tail: way_back }
 }
 

@@ -124,11 +124,7 @@ pub fn Memory.cons(edit self, head: Value, tail: Value) -> Cell fails OutOfCells
     if @free.size == 0 { fail OutOfCells {} }
   }
 
-  index = @free.first
-  edit links = @cells[index]
-  if links.head != vacant { panic("the free list has only free cells") }
-  @free = FreeList { first: links.tail, size: @free.size - 1 }
-  links = Links { head: to_word(head), tail: to_word(tail) }
+  index = @free.hand_out(edit @cells, Links { head: to_word(head), tail: to_word(tail) })
   Cell { index }
 }
 
