@@ -32,8 +32,9 @@ spec fn is_next_free(cells: [Links], from: Int, word: u32) -> Bool {
     }
 }
 
-// Takes the lowest free cell off the list, stores the links in it, and returns its index.
-pub fn FreeList.hand_out(edit self, edit cells: [Links], links: Links) -> u32 {
+// Takes the lowest free cell off the list, stores the links in it, and returns its index. It's
+// inline because a call would cost `cons` an extra guard.
+pub inline fn FreeList.hand_out(edit self, edit cells: [Links], links: Links) -> u32 {
   proved require cells.size <= layout.max_cells, @matches(cells), @size > 0, not is_free(links)
   claim never panics
   claim result == old @first and cells == (old cells).with_item_at(result, links)
@@ -46,7 +47,7 @@ pub fn FreeList.hand_out(edit self, edit cells: [Links], links: Links) -> u32 {
 }
 
 // Marks every unmarked cell that the root leads to. The root may be any word.
-pub fn mark(edit cells: [Links], root: u32) {
+pub inline fn mark(edit cells: [Links], root: u32) {
   proved require cells.size <= layout.max_cells, is_at_rest(cells)
   claim never allocates
   claim never panics
@@ -58,6 +59,32 @@ pub fn mark(edit cells: [Links], root: u32) {
 
   proof search.changes_no_link(cells, [root])
   _ = walk(edit cells, root, marking: true)
+}
+
+// Marks every unmarked cell that any of the roots leads to. This, `mark` and `mark_and_sweep` are
+// inline because in a small memory the calls would be much of a collection's time.
+pub inline fn mark_all(edit cells: [Links], roots: [u32]) {
+  proved require cells.size <= layout.max_cells, is_at_rest(cells)
+  claim never panics
+  claim terminates
+  claim cells == searched(old cells, roots) and is_at_rest(cells)
+
+  for done, root in roots {
+    invariant is_at_rest(cells) and cells == searched(old cells, roots[..done])
+
+    proof search.one_after_another(old cells, roots[..done], [root])
+    mark(edit cells, root)
+  }
+}
+
+// Marks what the roots lead to, and then sweeps. A cell that was marked beforehand is kept too.
+pub inline fn mark_and_sweep(edit cells: [Links], roots: [u32]) -> FreeList {
+  proved require cells.size <= layout.max_cells, is_at_rest(cells)
+  claim never panics
+  claim terminates
+
+  mark_all(edit cells, roots)
+  sweep(edit cells)
 }
 
 // Counts the cells that the root leads to. A second walk takes the marks off again, since a sweep

@@ -119,7 +119,7 @@ pub fn Memory.cons(edit self, head: Value, tail: Value) -> Cell fails OutOfCells
 
   proof free_cells_are_dead(self, values)
   if @free.size == 0 {
-    @collect_keeping(head, tail)
+    @collect_keeping([to_word(head), to_word(tail)])
     proof nothing_freed_changes_nothing(old self, self, values)
     if @free.size == 0 { fail OutOfCells {} }
   }
@@ -155,33 +155,22 @@ pub fn Memory.collect(edit self) {
   claim terminates
   claim @is_collected_from(old self, [])
 
-  proof nil_keeps_nothing(self)
-  @collect_keeping(:nil, :nil)
+  @collect_keeping([])
 }
 
-// Collects as if the two values were roots too.
-fn Memory.collect_keeping(edit self, head: Value, tail: Value) {
-  proved require @can_store(head), @can_store(tail)
+// Collects as if some values, given here as their words, were roots too.
+fn Memory.collect_keeping(edit self, kept: [u32]) {
+  proved require every word in kept { is_storable(@cells, word) }
   claim never panics
   claim terminates
-  claim @can_store(head) and @can_store(tail)
-  claim @is_collected_from(old self, [head, tail])
-
-  spec kept: [u32] = [to_word(head), to_word(tail)]
-  prove [head, tail].map(value => to_word(value)) == kept
-  proof search.one_after_another(@cells, [to_word(head)], [to_word(tail)])
-  collector.mark(edit @cells, to_word(head))
-  collector.mark(edit @cells, to_word(tail))
-  for done, root in @roots {
-    invariant collector.is_at_rest(@cells) and @cells == searched(old @cells, kept + @roots[..done])
-
-    proof search.one_after_another(old @cells, kept + @roots[..done], [root])
-    collector.mark(edit @cells, root)
+  claim every word in kept { is_storable(@cells, word) }
+  claim every also: [Value] {
+    if also.map(value => to_word(value)) == kept { @is_collected_from(old self, also) }
   }
 
-  prove @cells == searched(old @cells, kept + @roots)
-  proof marks_are_sound(old @cells, kept + @roots)
-  @free = collector.sweep(edit @cells)
+  collector.mark_all(edit @cells, kept)
+  proof marking_in_turn_is_sound(old @cells, kept, @roots)
+  @free = collector.mark_and_sweep(edit @cells, @roots)
 }
 
 // Counts the different cells that the value leads to, its own included. It never collects. It edits
@@ -235,11 +224,10 @@ pub fn Memory.copy(edit self, value: Value) -> Value fails OutOfCells {
   claim @took_lowest_cells(old self, value)
 
   proof free_cells_are_dead(self, [value])
-  proof nil_keeps_nothing_more(self, value)
   proof value_is_live(self, value)
   size = @size(value)
   if @free.size < size {
-    @collect_keeping(value, :nil)
+    @collect_keeping([to_word(value)])
     proof collection_keeps_shape(old self, self, value)
     if @free.size < size { fail OutOfCells {} }
   }
@@ -322,20 +310,10 @@ pub fn Memory.delete(edit self, slot: Size) -> Size {
   list = replace(edit @roots[slot], nil)
   if list >= @cells.size { return 0 }
 
-  spec outside = collector.links_outside(@cells, list)
-  collector.mark_from_outside(edit @cells, list)
-  for done, root in @roots {
-    invariant collector.is_at_rest(@cells)
-      and @cells == searched(old @cells, outside + @roots[..done])
-
-    proof search.one_after_another(old @cells, outside + @roots[..done], [root])
-    collector.mark(edit @cells, root)
-  }
-
-  prove @cells == searched(old @cells, (old self).holders_without(slot))
-  proof marks_are_sound(old @cells, (old self).holders_without(slot))
   free_before = @free.size
-  @free = collector.sweep(edit @cells)
+  collector.mark_from_outside(edit @cells, list)
+  proof marking_in_turn_is_sound(old @cells, collector.links_outside(old @cells, list), @roots)
+  @free = collector.mark_and_sweep(edit @cells, @roots)
   @free.size - free_before
 }
 

@@ -1,12 +1,6 @@
 // Why a copy leaves a Memory as its claims say.
 part of stackless
 
-proof fn nil_keeps_nothing_more(memory: Memory, value: Value) {
-  claim memory.searched_cells([value, :nil]) == memory.searched_cells([value])
-
-  search.nil_adds_nothing(memory.cells, to_word(value), memory.roots)
-}
-
 proof fn value_is_live(memory: Memory, value: Value) {
   claim every cell: Cell {
     if memory.leads_to(value, cell) { memory.is_live(cell, [value]) }
