@@ -1,8 +1,13 @@
 // The collector, which needs no memory but the flag in each of a cell's two words.
 //
-// The flag in the head marks the cell as reached. The flag in the tail says that the tail, and not
-// the head, is the link that's turned around at the moment.
-part proofs/route, proofs/outside
+// The flag in the head is the cell's mark, and a sweep keeps the marked cells. Usually a mark means
+// that a walk has reached the cell. But `count_reached` ends with a walk that takes the mark off
+// each cell that it reaches, and `mark_from_outside` flips the marks to pick out the cells that a
+// walk didn't reach.
+//
+// The flag in the tail says that the tail, and not the head, is the link that's turned around at
+// the moment.
+part proofs/route, proofs/unmarking, proofs/outside
 
 import ./layout { Links, flag, nil, vacant }
 import ./search { is_marked, is_new, reaches, searched, unmarked_count, with_mark }
@@ -113,7 +118,8 @@ pub fn mark_from_outside(edit cells: [Links], root: u32) {
   claim cells == searched(old cells, outside)
   claim is_at_rest(cells)
 
-  // The cells outside are those that are in use and that this leaves unmarked.
+  // Mark the root's list, and then flip the mark of every cell in use. That leaves the list
+  // unmarked again, and the cells outside it marked.
   mark(edit cells, root)
   spec list_marked = cells
   for index in 0..cells.size {

@@ -308,6 +308,8 @@ pub fn Memory.delete(edit self, slot: Size) -> Size {
   proof holding_is_sound(self, slot)
   proof unshared_is_not_held(self, slot)
   list = replace(edit @roots[slot], nil)
+
+  // Nil and numbers have no cells to free, and their words are above every link's.
   if list >= @cells.size { return 0 }
 
   free_before = @free.size

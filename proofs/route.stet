@@ -1,4 +1,4 @@
-// The route that `mark` keeps in the cells, and how that stands for the plain search's stack.
+// The route that `walk` keeps in the cells, and how that stands for the plain search's stack.
 part of collector
 
 // Following the route home from `back`, and putting each link right on the way, leaves `plain`.
@@ -80,17 +80,4 @@ proof fn marking_keeps_route(
     restored = cells.with_item_at(back, cell)
     marking_keeps_route(plain, tails[1..], restored, way_back(cells[back]), back, word)
   }
-}
-
-// With the marks read as their opposites, the cells that were reached are the only new ones. So the
-// second search goes just as the first did, and leaves every cell looking marked.
-proof fn unmarking_undoes_marking(cells: [Links], root: u32) {
-  require search.has_no_flags(cells)
-
-  spec marked = searched(cells, [root])
-  claim is_at_rest(marked)
-  claim searched(as_seen(marked, false), [root]) == as_seen(cells, false)
-
-  search.changes_no_link(cells, [root])
-  search.ignores_the_rest(cells, as_seen(marked, false), [root])
 }
