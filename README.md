@@ -1,7 +1,12 @@
 # stackless
-Allocation and garbage collection for a pocket calculator that keeps its lists in a fixed array of two-link cells. The marker uses the Deutsch-Schorr-Waite method: it turns each link around on the way down and puts it right on the way up, so it needs no stack, however deep a list is. A sweep then gathers the unmarked cells into a free list. The package also measures, copies and deletes a list of any shape, again with no stack.
+This package allocates and collects the lists of a pocket calculator that keeps them in a fixed array of cells. Each cell has two links, which are its head and its tail. When the cells run out, the package finds those that your program can no longer reach, and hands them out again. It can also measure, copy and delete a list, even one that shares cells or loops back on itself.
 
-Add the package with `stet add DIR calculator/stackless`, where DIR is this folder.
+A calculator whose memory is full has no room for a stack, so none of this uses one, however deep a list is. The collector marks the cells to keep by the Deutsch-Schorr-Waite method, which turns each link around on the way down and puts it right on the way up. A sweep then gathers the unmarked cells into a free list.
+
+## Getting started
+Add the package to your project with `stet add DIR calculator/stackless`, where DIR is this folder.
+
+Make a `Memory`, build lists in it with `cons`, and store each list that you want to keep in a *root*. The roots are numbered slots, such as the calculator's variables. This program keeps one list, while it makes and drops far more cells than the memory has.
 
 ```stet
 import calculator/stackless { Memory }
@@ -15,41 +20,61 @@ fn main() {
     memory.set_root(0, :cell(cell))
   }
 
-  _ = memory.cons(:number(4), :nil)  // No root leads to this one.
+  // No root leads to these cells, so `cons` takes them back whenever it runs out.
+  for number in 0..1000 { _ = memory.cons(:number(number), :nil) }
+
+  // The list is still there.
+  var rest = memory.root(0)
+  while rest is :cell(cell) {
+    if memory.head(cell) is :number(number) { Console.print("{number}") }
+    rest = memory.tail(cell)
+  }
+
   memory.collect()
-  Console.print("{memory.free_count()} cells are free")  // 97 cells are free
+  Console.print("{memory.free_count()} cells are free")
 }
 ```
 
-demo/main.stet is a longer example. Build and run it with `stet build demo/main.stet -o tmp/demo && tmp/demo`.
+It prints this:
+
+```text
+1
+2
+3
+97 cells are free
+```
+
+**Only roots keep cells alive, and your variables don't.** `cons`, `copy`, `reserve` and `collect` may each free any cell that no root leads to, and `copy` and `reserve` do so even when they fail. So before you call one, store the cells that you still need in a root, or in a cell that a root leads to. The values that you pass to a `cons` or a `copy` are safe during that call. Like any new cell, a copy is garbage until a root leads to it.
+
+A *loose part* is a list that you still need, but that no root leads to yet. To build from several loose parts, call `reserve` once for them all, before you make the first.
+
+demo/main.stet is a longer example. In this folder, you can build and run it with `stet build demo/main.stet -o tmp/demo && tmp/demo`.
 
 ## Calls
 A head, a tail or a root holds a `Value`, which is `:nil`, `:number(n)` or `:cell(cell)`. A number is an integer from -536,870,912 to 536,870,911, which covers an eight-digit display. One outside that range panics, so test a result with `Number.of(n)`. A cell takes eight bytes, the collector's two bits included, and there can be up to 1,073,741,822 of them.
 
 | Call | What it does |
 |-|-|
-| `Memory(cell_count, root_count)` | Makes the cells, all free, and the roots, which are numbered from 0 and hold nil. |
-| `cons(head, tail)` | Hands out a cell. If none is free it collects first, and keeps its two values. It fails with `OutOfCells` if that frees nothing. |
-| `head(cell)`, `tail(cell)`, `root(slot)` | Read a value. |
-| `set_head(cell, value)`, `set_tail(cell, value)`, `set_root(slot, value)` | Store a value. Lists may share cells, and loop. |
-| `size(value)` | Counts the different cells that the value leads to, its own included. Nil and numbers have size 0. It never collects, and leaves everything as it was. It borrows the collector's bits meanwhile, so it needs a memory that it may edit. |
-| `copy(value)` | Makes a value of the same shape, sharing and loops included, that has no cell in common with the original. It takes exactly `size(value)` cells, the lowest free ones. If too few are free it collects first, and keeps its value. It fails with `OutOfCells` if too few are free even then, and has taken none. Nil or a number is its own copy. |
-| `reserve(count)` | Collects if it has to, so that the next `count` cells can go to any mix of `cons` and `copy` without collecting. It fails with `OutOfCells` if too few are free even then. |
-| `collect()` | Frees every cell that the roots don't lead to. No cell moves. |
-| `delete(slot)` | Stores nil in the root, frees the cells of the list that it held, and returns how many it freed, counting each once. Nil or a number gives 0. It isn't a collection: every other cell in use stays as it is, whether or not a root leads to it. It may keep some of the list, as [Limits](#limits) explains. It works with memory full, and never fails. |
-| `free_count()`, `cell_count()`, `root_count()` | Count the free cells, all the cells and the roots. |
-| `is_in_use(cell)`, `can_store(value)` | Say whether a cell is handed out, and whether a value is anything but a link to one that isn't. |
-
-**Only roots keep cells alive, and your variables don't.** `cons`, `copy`, `reserve` and `collect` may each free any cell that no root leads to, and `copy` and `reserve` do so even when they fail. So before you call one, store the cells that you still need in a root, or in a cell that a root leads to. The values that you pass to a `cons` or a `copy` are safe during that call. Like any new cell, a copy is garbage until a root leads to it. To build from several loose parts, call `reserve` once for them all, before you make the first.
+| `Memory(cell_count, root_count)` | It makes the cells, all free, and the roots, which are numbered from 0 and hold nil. |
+| `cons(head, tail)` | It hands out a cell that holds the two values. If none is free it collects first, and keeps those values. It fails with `OutOfCells` if that frees nothing. |
+| `head(cell)`, `tail(cell)`, `root(slot)` | Each reads a value. |
+| `set_head(cell, value)`, `set_tail(cell, value)`, `set_root(slot, value)` | Each stores a value. Lists may share cells, and loop. |
+| `size(value)` | It counts the different cells that the value leads to, its own included. Nil and numbers have size 0. It never collects, works with memory full, and leaves everything as it was. It borrows the collector's bits meanwhile, so it needs a memory that it may edit. |
+| `copy(value)` | It makes a value of the same shape, sharing and loops included, that has no cell in common with the original. It takes exactly `size(value)` cells, the lowest free ones. If too few are free it collects first, and keeps its value. It fails with `OutOfCells` if too few are free even then, and has taken none. Nil or a number is its own copy, which never collects or fails. |
+| `reserve(count)` | It collects if it has to, so that the next `count` cells can go to any mix of `cons` and `copy` without collecting. It fails with `OutOfCells` if too few are free even then. |
+| `collect()` | It frees every cell that the roots don't lead to. No cell moves. |
+| `delete(slot)` | It stores nil in the root, frees the cells of the list that it held, and returns how many it freed, counting each once. Nil or a number gives 0. It isn't a collection: every other cell in use stays as it is, whether or not a root leads to it. It may keep some of the list, as [Limits](#limits) explains. It works with memory full, and never fails. |
+| `free_count()`, `cell_count()`, `root_count()` | They count the free cells, all the cells and the roots. |
+| `is_in_use(cell)`, `can_store(value)` | They say whether a cell is handed out, and whether a value is anything but a link to one that isn't. |
 
 ## Limits
-**`delete` keeps, and doesn't count, each cell that another root or any cell in use outside the list leads to.** So of two roots that hold the same list, deleting the first returns 0, and deleting the second frees it. Garbage keeps cells too, since it can't be told from a part that you're still building. If you drop the first item of `(1 2 3)` by storing the list's tail in the root, the dropped cell still links to the other two, and a delete returns 0. To get the full count, call `collect` before `delete`, at a time when you have no loose parts in hand.
+**`delete` keeps, and doesn't count, each cell that another root or any cell in use outside the list leads to.** So of two roots that hold the same list, deleting the first returns 0, and deleting the second frees it. Garbage keeps cells too, since it can't be told from a part that you're still building. If you drop the first item of `(1 2 3)` by storing the list's tail in the root, the dropped cell still links to the other two, and a delete returns 0. The same goes for an item that you cut from the middle, which keeps the items after it. So collect before you delete, when you have no loose parts in hand.
 
 **A freed cell's name may come to mean a new cell.** Using a cell that was collected or deleted panics only until it's handed out again, and the very `cons` or `copy` that collects it may do that. So don't count on the panic, or on `is_in_use`, to tell you that a cell was lost, and drop your names for a list's cells when you delete it. Nested calls of `cons` need `reserve` first. Without it, the call that makes `(2)` for `((1) 2)` may collect `(1)` and take its cell, and you silently get `((2) 2)`.
 
 **Each `delete` goes over the whole memory,** however short its list is. To clear many roots, store nil in them and collect once.
 
-**A `delete` can take much longer than collecting garbage does.** It takes a few times as long as a collection in which the same cells are live, because it follows the links of every cell in use, and a collection doesn't follow those of garbage. Among ten million cells of scattered garbage, a delete took 0.4 to 0.6 s, where collecting them took 0.04 s. If you don't need the count and have no loose parts in hand, store nil in the root and collect instead.
+**A `delete` can take much longer than collecting garbage does.** It follows the links of every cell in use, garbage included, so it takes a few times as long as a collection in which all those cells are live. Among ten million cells of scattered garbage, a delete took 0.4 to 0.6 s, where collecting them took 0.04 s. If you don't need the count and have no loose parts in hand, store nil in the root and collect instead.
 
 **A nearly full memory is slow,** because each collection frees so few cells that the next comes soon. In five million cells, twenty million calls of `cons` whose answers were dropped took 0.3 s with half of the cells live, 2 s with 90% and 21 s with 99%. If you can, give a memory about twice as many cells as will be live at once.
 
@@ -74,7 +99,7 @@ These rules hold for every Memory, however its lists share cells or loop:
 - **`size` counts each of a value's cells once,** and leaves the Memory bit for bit as it was.
 - **A copy has exactly the shape and the numbers of its original.** Each of the original's cells has a twin of its own, which wasn't live. The twin holds the same nils and numbers, and links to the twin of each cell that the original links to. The copy takes no cells but the twins, and they're the lowest free ones. Nil or a number comes back as it is, and nothing changes.
 - **After a copy, even one that fails, the original, the roots and every live cell hold what they did.** If enough cells were free, it succeeds, and the garbage is untouched too. Otherwise it frees all the garbage. It fails just when the free cells and the garbage together are too few, and has then done nothing but collect.
-- **`delete` frees just those of the list's cells that nothing else leads to.** It keeps any that you can get to from another root, or from a cell in use outside the list, even one that's garbage. If there are none, it returns the list's size.
+- **`delete` frees just those of the list's cells that nothing else leads to,** in the sense given under [Limits](#limits). If nothing else leads to any of them, it returns the list's size.
 - **`delete` stores nil in its root, and changes no other.** It frees no cell outside the list, and every cell still in use holds what it did.
 - **The free count goes up by exactly the number that `delete` returns.** That's 0 for nil or a number, and then no cell changes.
 - **Between calls,** none of the collector's bits is set, no root or cell in use links to a free cell, and the free list has each free cell once, `free_count()` of them in all. A new Memory is all free.
@@ -97,3 +122,11 @@ A call panics if it's asked to read, write, link to, measure or copy a cell that
 - **A cell takes eight bytes, and nothing else is set aside.** A million cells have to be made, filled and collected in eight million bytes and 64 KB. The same limit holds for measuring and copying a list that fills half of them, and for deleting one that fills them all.
 
 Tests also check the proved rules against a second search and a model, which share nothing with the claims: on every way to link up to four cells, on random heaps of up to a thousand, and after each step of random runs of calls.
+
+## Where things are
+- stackless.stet has the calls and their claims. The claims' words are defined in terms.stet, live.stet, twins.stet and sharing.stet, and rest on the plain search in search.stet.
+- layout.stet says how a cell is stored, collector.stet marks and sweeps, and copier.stet copies.
+- proofs/ has the lemmas, and proved.stet shows that no valid call is refused.
+- The tests are in the .tests files, most of which are in tests/. The scripts that time the calls are in test/.
+
+To check a change, run `stet prove --thorough` and then `stet test --thorough --scripts`.
