@@ -75,6 +75,7 @@ pub inline fn mark_all(edit cells: [Links], roots: [u32]) {
   claim cells == searched(old cells, roots) and is_at_rest(cells)
 
   for done, root in roots {
+    // The walks so far have done just what one search from their roots would.
     invariant is_at_rest(cells) and cells == searched(old cells, roots[..done])
 
     proof search.one_after_another(old cells, roots[..done], [root])
@@ -131,7 +132,6 @@ pub fn mark_from_outside(edit cells: [Links], root: u32) {
     if cells[index].head != vacant { cells[index].head ^= flag }
   }
 
-  proof search.changes_no_link(old cells, outside)
   proof search.misses_nothing(old cells, outside)
 
   // A walk stops at a marked cell, so each of those has to start its own.
